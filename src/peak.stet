@@ -16,6 +16,9 @@ pub data Peak {
 
 pub data Apex { time: F64, height: F64 }
 
+// How a peak's area falls before, inside and after a span of time.
+pub data AreaSplit { before: F64, inside: F64, after: F64 }
+
 // Returns what the peak adds to the signal at this time.
 pub fn Peak.signal_at(self, time: F64) -> F64 {
   @amount / @width * density(@widths_from_center(time), @tail_ratio())
@@ -35,6 +38,45 @@ pub fn Peak.apex(self) -> Apex {
 
   Apex { time: @retention + @width * rising, height: @amount / @width * density(rising, ratio) }
 }
+
+pub fn Peak.split_area(self, start: F64, end: F64) -> AreaSplit {
+  claim result.divides(@amount)
+
+  // Rounding can leave a share a few bits above 1, or a later share above an earlier one.
+  from_start = min(@share_after(start), 1.0)
+  from_end = min(@share_after(end), from_start)
+  split_by_shares(@amount, from_start, from_end)
+}
+
+// No part is negative or more than the whole, and the parts add up to it, apart from rounding.
+pub spec fn AreaSplit.divides(self, whole: F64) -> Bool {
+  0.0 <= @before <= whole
+    and 0.0 <= @inside <= whole
+    and 0.0 <= @after <= whole
+    and (@before + @inside + @after - whole).abs() <= 1e-14 * whole + 1e-30
+}
+
+fn split_by_shares(whole: Quantity, from_start: F64, from_end: F64) -> AreaSplit {
+  require 0.0 <= from_start <= 1.0, 0.0 <= from_end <= 1.0, from_end <= from_start
+  claim result.divides(whole)
+
+  AreaSplit {
+    before: whole * (1.0 - from_start),
+    inside: whole * (from_start - from_end),
+    after: whole * from_end,
+  }
+}
+
+// The integral of the shape from this time on. It's the Gaussian's own share, plus what the tail is
+// holding back at that moment.
+fn Peak.share_after(self, time: F64) -> Share {
+  z = @widths_from_center(time)
+  ratio = @tail_ratio()
+  Share.of(0.5 * (z / root_two).erfc() + ratio * density(z, ratio))
+    else panic("both terms are finite, and neither is negative")
+}
+
+type Share = F64 where it >= 0.0
 
 fn Peak.widths_from_center(self, time: F64) -> F64 { (time - @retention) / @width }
 

@@ -77,6 +77,7 @@ fn expect_sound(peak: Peak, time: Quantity) {
   expect peak.retention <= apex.time <= peak.retention + peak.tailing * 1.000001
   expect apex.height.is_finite()
   expect 0.0 <= peak.signal_at(time) <= apex.height * (1.0 + 1e-12)
+  expect 0.0 <= peak.split_area(0.0, time).inside <= peak.amount
 }
 
 test "no peak is ever negative, infinite or above its apex" (peak: Peak, time: Quantity) {
@@ -92,4 +93,18 @@ test "nor is one at the ends of the ranges" {
   }
 
   expect_sound(peak, each(0.0, 1.0, 1e30))
+}
+
+test "each part of the area is the integral of the shape over that part" {
+  peak = peak_with(each(0.0, 0.01, 0.17, 1.0, 30.0))
+  end = each(47.0, 50.0, 58.0)
+  split = peak.split_area(46.0, end)
+  far = 80.0 + 40.0 * peak.tailing
+  expect is_close(split.before, integral(20.0, 46.0, 4000, time => peak.signal_at(time)), 1e-10)
+  expect is_close(split.inside, integral(46.0, end, 4000, time => peak.signal_at(time)), 1e-10)
+  expect is_close(split.after, integral(end, far, 16000, time => peak.signal_at(time)), 1e-10)
+}
+
+test "a span of no length has no area" {
+  expect peak_with(5.0).split_area(51.0, 51.0).inside == 0.0
 }
