@@ -1,0 +1,30 @@
+// Reads the user's list of compounds.
+import csv
+import ./peak { Peak, Quantity, Width }
+
+// A name goes into the plot, and XML has no way to write most control characters.
+pub type Name = Text where is_printable(it), "can't have control characters"
+
+pub data Compound { name: Name, peak: Peak }
+
+data Row { name: Name, retention: Quantity, width: Width, tailing: Quantity, amount: Quantity }
+
+Row is csv.Csv
+
+fn is_printable(text: Str) -> Bool {
+  text.chars.all(c => not c.is_unsafe_to_print() and c is not '\u{fffe}' | '\u{ffff}')
+}
+
+pub fn parse(text: Str) -> List<Compound> {
+  csv.decode<Row>(text, ',', csv.RecordOptions { trim_cells: true }).map(row => {
+    Compound {
+      name: row.name,
+      peak: Peak {
+        retention: row.retention,
+        width: row.width,
+        tailing: row.tailing,
+        amount: row.amount,
+      },
+    }
+  })
+}

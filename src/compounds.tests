@@ -1,0 +1,46 @@
+const header = "name,retention,width,tailing,amount\n"
+
+fn problem_with(text: Str) -> Text {
+  _ = parse(text) catch e { return "{e}" }
+  "no problem"
+}
+
+test "each row is a compound" {
+  expect parse("{header}caffeine,60,1.5,2,100\r\n\"2,4-D\", 0, 1e-3, 0, 0\n") == [
+    Compound {
+      name: "caffeine",
+      peak: Peak { retention: 60.0, width: 1.5, tailing: 2.0, amount: 100.0 },
+    },
+    Compound {
+      name: "2,4-D",
+      peak: Peak { retention: 0.0, width: 1e-3, tailing: 0.0, amount: 0.0 },
+    },
+  ]
+}
+
+test "columns are found by name, and others are ignored" {
+  expect parse("amount,note,tailing,width,retention,name\n4,x,3,2,1,β-pinene\n")
+    == parse("{header}β-pinene,1,2,3,4\n")
+}
+
+test "a blank run has only the header" { expect parse(header).is_empty() }
+
+test "a bad row is refused, with its line and column" {
+  (row, problem) = each(
+    ("a,-1,1,1,1", "retention: has to be from 0 to 1e30"),
+    ("a,1,0,1,1", "width: has to be from 1e-30 to 1e30"),
+    ("a,1,1,nan,1", "tailing: has to be from 0 to 1e30"),
+    ("a,1,1,,1", "tailing: is empty, but must be a number"),
+    ("a,1,1,1,-5", "amount: has to be from 0 to 1e30"),
+    ("a,1,1,1,1e31", "amount: has to be from 0 to 1e30"),
+    ("a\u{1}b,1,1,1,1", "name: can't have control characters"),
+    ("a\u{ffff}b,1,1,1,1", "name: can't have control characters"),
+  )
+  expect problem_with("{header}good,1,1,1,1\n{row}\n") == "{problem}, on line 3"
+}
+
+test "a missing column or cell is refused" {
+  expect parse("") fails csv.RecordError { .. }
+  expect parse("name,retention,width,amount\n") fails csv.RecordError { .. }
+  expect parse("{header}a,1,1,1") fails csv.ParseError { line: 2, kind: :wrong_cell_count }
+}
