@@ -14,7 +14,9 @@ pub data Peak {
   amount: Quantity,     // the area of the whole peak
 }
 
-pub data Apex { time: F64, height: F64 }
+pub type NonNegative = F64 where it >= 0.0
+
+pub data Apex { time: NonNegative, height: NonNegative }
 
 // How a peak's area falls before, inside and after a span of time.
 pub data AreaSplit { before: F64, inside: F64, after: F64 }
@@ -69,14 +71,12 @@ fn split_by_shares(whole: Quantity, from_start: F64, from_end: F64) -> AreaSplit
 
 // The integral of the shape from this time on. It's the Gaussian's own share, plus what the tail is
 // holding back at that moment.
-fn Peak.share_after(self, time: F64) -> Share {
+fn Peak.share_after(self, time: F64) -> NonNegative {
   z = @widths_from_center(time)
   ratio = @tail_ratio()
-  Share.of(0.5 * (z / root_two).erfc() + ratio * density(z, ratio))
+  NonNegative.of(0.5 * (z / root_two).erfc() + ratio * density(z, ratio))
     else panic("both terms are finite, and neither is negative")
 }
-
-type Share = F64 where it >= 0.0
 
 fn Peak.widths_from_center(self, time: F64) -> F64 { (time - @retention) / @width }
 
