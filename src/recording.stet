@@ -1,0 +1,49 @@
+// The detector's signal: the peaks on top of a drifting baseline.
+import io
+import extra/perlin
+import ./cells
+import ./peak { Peak, Quantity }
+import ./timing { Timing }
+
+pub data Recording { timing: Timing, peaks: List<Peak>, drift: Quantity, seed: u64 }
+
+pub data Sample { time: F64, signal: F64, baseline: F64 }
+
+// The noise is read along a line in its plane, which is measured in run lengths, so the baseline is
+// slow on the scale of any run. The line keeps off the origin, where every seed gives 0.
+const noise_spacing = 0.9
+const noise_row = 0.23
+
+pub fn Recording.baseline_at(self, time: F64) -> F64 {
+  noise = perlin.Noise { grid_spacing: noise_spacing, seed: @seed, octaves: 2, gain: 0.3 }
+  @drift * noise.sample(time / F64(@timing.length), noise_row)
+}
+
+pub fn Recording.signal_at(self, time: F64) -> F64 {
+  var sum = 0.0
+  for peak in @peaks { sum += peak.signal_at(time) }
+  @baseline_at(time) + sum
+}
+
+pub fn Recording.sample(self, index: Int) -> Sample {
+  require 0 <= index < @timing.sample_count
+  claim identical(result.time, @timing.time_of(index))
+
+  time = @timing.time_of(index)
+  Sample { time, signal: @signal_at(time), baseline: @baseline_at(time) }
+}
+
+// Passes the CSV to `add` a line at a time, so that a long run takes no more memory than a short
+// one.
+pub fn Recording.write_csv(self, add: fn([u8]) fails io.Error) {
+  claim if succeeds { Recording.write_sample.calls.size == @timing.sample_count }
+  claim before Recording.write_sample(_, index, _) { index == Recording.write_sample.calls.size }
+
+  add("time,signal,baseline\n")
+  for index in 0..@timing.sample_count { @write_sample(index, add) }
+}
+
+fn Recording.write_sample(self, index: Int, add: fn([u8]) fails io.Error) {
+  Sample { time, signal, baseline } = @sample(index)
+  add("{cells.number(time)},{cells.number(signal)},{cells.number(baseline)}\n")
+}
