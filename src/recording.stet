@@ -35,7 +35,7 @@ pub fn Recording.sample(self, index: Int) -> Sample {
 
 // Passes the CSV to `add` a line at a time, so that a long run takes no more memory than a short
 // one.
-pub fn Recording.write_csv(self, add: fn([u8]) fails io.Error) {
+pub fn Recording.write_csv(self, add: fn([u8]) fails io.Error) uses nothing {
   claim if succeeds { Recording.write_sample.calls.size == @timing.sample_count }
   claim before Recording.write_sample(_, index, _) { index == Recording.write_sample.calls.size }
 

@@ -8,7 +8,7 @@ import ./timing { Timing }
 pub data Row { id: Int, compound: Compound, apex: Apex, true_area: F64, split: AreaSplit }
 
 // Numbers the peaks from 1 in order of apex time. Ties keep the order in which they were listed.
-pub fn rows(compounds: [Compound], timing: Timing) -> List<Row> {
+pub fn rows(compounds: [Compound], timing: Timing) -> List<Row> uses nothing {
   claim is_permutation(compounds_of(result), compounds)
   claim is_in_apex_order(result)
   claim every i in 0..result.size { result[i].id == i + 1 }
@@ -61,7 +61,7 @@ fn numbered(sorted: [Row]) -> List<Row> {
   List.filled_by(sorted.size, i => Row { ..sorted[i], id: i + 1 })
 }
 
-pub fn to_csv(rows: [Row]) -> Text {
+pub fn to_csv(rows: [Row]) -> Text uses nothing {
   var writer = csv.Writer.for_programs(',', line_ending: :lf)
   writer.write_row([
     "id", "name", "apex_time", "height", "true_area", "area_before", "area_inside", "area_after",
