@@ -4,6 +4,7 @@ import io
 import system
 import ./compounds { Compound }
 import ./peak { Quantity }
+import ./plot
 import ./recording { Recording }
 import ./timing { Positive, Timing }
 import ./truth
@@ -11,7 +12,7 @@ import ./truth
 // Makes a chromatogram whose true peak areas are known.
 data Options {
   compounds: cli.File,    // a CSV with the columns name, retention, width, tailing and amount
-  out: cli.File,          // the folder for signal.csv and truth.csv
+  out: cli.File,          // the folder for signal.csv, plot.svg and truth.csv
   length: Positive,       // the run length, in seconds
   rate: Positive,         // samples per second
   drift: Quantity = 1.0,  // how far the baseline may wander from 0, in signal units
@@ -41,11 +42,12 @@ fn save(folder: Path, recording: Recording, rows: [truth.Row]) {
   _lock = io.lock("{folder}/")
   io.remove("{folder}/truth.csv")
   io.save_with("{folder}/signal.csv", add => recording.write_csv(add))
+  io.save("{folder}/plot.svg", plot.svg(recording))
   io.save("{folder}/truth.csv", truth.to_csv(rows))
 }
 
 fn would_overwrite(input: Path, folder: Path) -> Bool {
-  for name in ["signal.csv", "truth.csv"] {
+  for name in ["signal.csv", "plot.svg", "truth.csv"] {
     if io.is_same_file(input, "{folder}/{name}") { return true }
   }
 

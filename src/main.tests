@@ -15,7 +15,7 @@ fn with_tool(scene: fn()) {
 fn text_of(path: Str) -> Text { read_file(path) else panic("{path} should be there") }
 
 fn files_in(folder: Str) -> List<Text?> {
-  ["signal.csv", "truth.csv"].map(name => read_file("{folder}/{name}"))
+  ["signal.csv", "plot.svg", "truth.csv"].map(name => read_file("{folder}/{name}"))
 }
 
 data SignalRow { time: F64, signal: F64, baseline: F64 }
@@ -73,7 +73,7 @@ test "a lone peak's highest sample is at its listed apex" with scenarios {
   })
 }
 
-test "the same options give the same bytes, and a seed changes only the signal" with scenarios {
+test "the same options give the same bytes, and a seed doesn't change the truth" with scenarios {
   with_tool(() => {
     for (folder, seed) in [("a", 5), ("b", 5), ("c", 6)] {
       expect run_command("mix.csv -o {folder} --length 60 --rate 1 --seed {seed}").exit_code == 0
@@ -133,7 +133,7 @@ test "two runs into one folder act as if one ran after the other" with scenarios
   })
 }
 
-test "whatever fails, a truth table is only ever beside its own signal" with scenarios {
+test "whatever fails, a truth table is only ever beside its own signal and plot" with scenarios {
   with_tool(() => {
     expect run_command("mix.csv -o bed --length 3 --rate 1").exit_code == 0
     expect run_command("mix.csv -o new --length 25 --rate 0.2").exit_code == 0
