@@ -42,7 +42,7 @@ fn save(folder: Path, recording: Recording, rows: [truth.Row]) {
   _lock = io.lock("{folder}/")
   io.remove("{folder}/truth.csv")
   io.save_with("{folder}/signal.csv", add => recording.write_csv(add))
-  io.save("{folder}/plot.svg", plot.svg(recording))
+  io.save("{folder}/plot.svg", plot.svg(recording, rows))
   io.save("{folder}/truth.csv", truth.to_csv(rows))
 }
 

@@ -1,7 +1,11 @@
-// Draws a recording as SVG.
+// Draws a recording as SVG, with its peaks marked.
+part plot_peaks
+
 import markup
 import ./axis { Axis }
+import ./peak { Peak }
 import ./recording { Recording }
+import ./truth { Row }
 
 // The layout, in pixels.
 const page_width = 1200
@@ -10,6 +14,11 @@ const right = 1170.0
 const top = 80.0
 const bottom = 500.0
 const columns = 1080
+const legend_top = 585.0
+const legend_step = 23.0
+
+// If a peak is cut off, the time axis is this many run lengths long, to show the tail that's lost.
+const overrun = 1.15
 
 // A signal whose range is less than this is drawn as flat.
 const least_span = 1e-100
@@ -22,18 +31,30 @@ const style: Html = """
   .frame \{ fill: none; stroke: #9aa3b2 }
   .baseline \{ fill: none; stroke: #7a8394; stroke-width: 1.2; stroke-dasharray: 6 4 }
   .signal \{ fill: none; stroke: #1b2030; stroke-width: 1.5; stroke-linejoin: round; stroke-linecap: round }
+  .unrecorded \{ fill: #5b6780; fill-opacity: 0.09 }
+  .peak \{ fill-opacity: 0.3 }
+  .outline \{ fill: none; stroke-linejoin: round }
+  .badge text \{ font-size: 11px; font-weight: bold; fill: white; text-anchor: middle }
+  .header \{ font-weight: bold }
   </style>
   """
 
 data Point { time: F64, level: F64 }
 data Frame { x: Axis, y: Axis }
 
-pub fn svg(recording: Recording) -> Text uses nothing {
-  end = F64(recording.timing.length)
+pub fn svg(recording: Recording, rows: [Row]) -> Text uses nothing {
+  end = F64(recording.timing.length) * if rows.any(is_cut_off) { overrun } else { 1.0 }
   signal = signal_trace(recording)
   baseline = column_times(end).map(time => Point { time, level: recording.baseline_at(time) })
-  frame = Frame.around(end, signal + baseline)
-  height = bottom + 70.0
+
+  // A tall peak that comes after the recording isn't allowed to flatten the rest.
+  recorded = rows.filter(row => row.apex.time <= F64(recording.timing.length))
+  frame = Frame.around(end, signal + baseline + recorded.map(row => apex_point(recording, row)))
+  visible = rows.filter(row => {
+    row.apex.time <= end and apex_point(recording, row).level <= frame.y.high
+  })
+
+  height = legend_top + legend_step * F64(rows.size + 1)
 
   page: Html = """
     <svg xmlns="http://www.w3.org/2000/svg" width="{page_width}" height="{height}" viewBox="0 0 {page_width} {height}">
@@ -41,8 +62,12 @@ pub fn svg(recording: Recording) -> Text uses nothing {
     <rect width="100%" height="100%" fill="white"/>
     {heading(recording)}
     {frame.grid()}
+    {frame.unrecorded_zone(recording)}
+    {rows.map(row => frame.shaded_peak(recording, row))}
     <polyline class="baseline" points="{frame.points(baseline)}"/>
     <polyline class="signal" points="{frame.points(signal)}"/>
+    {frame.apex_marks(recording, visible)}
+    {legend(rows)}
     </svg>
 
     """

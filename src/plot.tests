@@ -1,4 +1,4 @@
-import ./peak { Peak }
+import ./compounds { Compound, Name }
 import ./timing { Timing }
 
 fn recording_of(timing: Timing, peaks: [Peak]) -> Recording {
@@ -19,7 +19,58 @@ test "a long run's trace is small and in order, and keeps a spike of one sample"
 }
 
 test "a flat line of one sample can be drawn" {
-  drawn = svg(Recording { ..recording_of(Timing(1, 1), []), drift: 0.0 })
+  drawn = svg(Recording { ..recording_of(Timing(1, 1), []), drift: 0.0 }, [])
   expect drawn.contains("1 s at 1 Hz, 1 sample, drift 0, seed 3")
   expect not drawn.contains("NaN")
+}
+
+fn plot_of(timing: Timing, listed: [Compound]) -> Text {
+  svg(recording_of(timing, listed.map(compound => compound.peak)), truth.rows(listed, timing))
+}
+
+fn compound(name: Name, retention: peak.Quantity) -> Compound {
+  Compound { name, peak: Peak { retention, width: 1.0, tailing: 4.0, amount: 100.0 } }
+}
+
+test "each peak in view is shaded and marked, and every peak is in the legend" {
+  drawn = plot_of(Timing(100, 2), [compound("a<b & c", 20.0), compound("far", 900.0)])
+  expect drawn.count(`class="peak"`) == 1
+  expect drawn.count(`class="apex"`) == 1
+  expect drawn.contains(">a&lt;b &amp; c<") and drawn.contains(">far<")
+}
+
+test "a mark is at the peak's apex" {
+  bell = Peak { retention: 25.0, width: 1.0, tailing: 0.0, amount: 100.0 }
+  drawn = plot_of(Timing(100, 2), [Compound { name: "a", peak: bell }])
+
+  // A quarter of the way along the time axis.
+  expect drawn.contains(`class="apex" cx="360.00"`)
+}
+
+test "the time after the recording is shown only if a peak runs into it" {
+  expect not plot_of(Timing(100, 2), [compound("a", 20.0)]).contains("not recorded")
+  expect plot_of(Timing(100, 2), [compound("a", 95.0)]).contains("not recorded")
+}
+
+test "the badges of peaks that coincide are stacked" {
+  first = free_spot(Spot { x: 300.0, y: 400.0 }, [])
+  second = free_spot(Spot { x: 305.0, y: 400.0 }, [first])
+  expect first == Spot { x: 300.0, y: 400.0 }
+  expect second.x == 305.0 and second.y <= first.y - 2.0 * badge_radius
+}
+
+test "any compounds can be drawn" (listed: List<Compound>) {
+  drawn = plot_of(Timing(10, 1), listed.map(each => Compound { ..each, name: "a" }))
+  expect not drawn.contains("NaN") and not drawn.contains("inf")
+}
+
+expect rounded(1234.5678) == "1235"
+expect rounded(0.000123449) == "0.0001234"
+expect rounded(0.0) == "0"
+
+test "a tall peak after the recording doesn't flatten the rest" {
+  tall = Peak { retention: 112.0, width: 0.5, tailing: 0.0, amount: 1e6 }
+  drawn = plot_of(Timing(100, 2), [compound("a", 20.0), Compound { name: "tall", peak: tall }])
+  expect drawn.contains(`text-anchor="end">10<`)  // The signal's axis still has small ticks.
+  expect drawn.count(`class="peak"`) == 2 and drawn.count(`class="apex"`) == 1
 }

@@ -1,0 +1,165 @@
+// How the plot marks the peaks: a shaded shape, a numbered badge and a line of the legend for each.
+part of plot
+
+const colors: List<Text> = [
+  "#1f6fb5", "#d9660b", "#1e8a5a", "#c2366b", "#6f4fc0", "#0f8794", "#946b12",
+]
+
+const badge_radius = 10.0
+
+// A peak's shading stops where it's thinner than this many pixels.
+const thinnest_shading = 0.1
+
+// A position on the page.
+data Spot { x: F64, y: F64 }
+
+fn color_of(row: Row) -> Text { colors[(row.id - 1) % colors.size] }
+
+// Every tail is endless, so this counts only a loss that the legend's percentage would show.
+fn is_cut_off(row: Row) -> Bool { row.split.after > 0.0005 * row.true_area }
+
+fn apex_point(recording: Recording, row: Row) -> Point {
+  Point { time: row.apex.time, level: recording.baseline_at(row.apex.time) + row.apex.height }
+}
+
+fn Frame.unrecorded_zone(self, recording: Recording) -> Html {
+  if @x.high <= F64(recording.timing.length) { return "" }
+  x = @x.pixel(recording.timing.last_time())
+  """
+    <rect class="unrecorded" x="{pixels(x)}" y="{top}" width="{pixels(right - x)}" height="{bottom - top}"/>
+    <text x="{right - 10.0}" y="{top + 20.0}" text-anchor="end">not recorded</text>
+    """
+}
+
+// Shades the area between the baseline and this peak by itself, as far as the plot's top.
+fn Frame.shaded_peak(self, recording: Recording, row: Row) -> Html {
+  own = row.compound.peak
+  var times = column_times(@x.high)
+  if row.apex.time <= @x.high {
+    times.insert(times.partition_point(time => time < row.apex.time), row.apex.time)
+  }
+
+  thinnest = thinnest_shading / (bottom - top) * (@y.high - @y.low)
+  first = times.find_where(time => own.signal_at(time) > thinnest) else return ""
+  last = times.find_last_where(time => own.signal_at(time) > thinnest) else panic("one was found")
+
+  // One more time on each side brings the outline down to the baseline.
+  lower = times[max(first - 1, 0)..min(last + 2, times.size)].map(time => Point {
+    time,
+    level: recording.baseline_at(time),
+  })
+
+  upper = lower.map(point => {
+    Point { ..point, level: min(point.level + own.signal_at(point.time), @y.high) }
+  })
+
+  color = color_of(row)
+  """
+    <polygon class="peak" fill="{color}" points="{@points(upper + lower.reversed())}"/>
+    <polyline class="outline" stroke="{color}" points="{@points(upper)}"/>
+
+    """
+}
+
+// Puts a dot on each peak's own apex, and a line from there to a badge above the summed signal.
+fn Frame.apex_marks(self, recording: Recording, rows: [Row]) -> List<Html> {
+  var lines = List<Html>(), badges = List<Html>(), taken = List<Spot>()
+  for row in rows {
+    x = @x.pixel(row.apex.time)
+    y = @y.pixel(apex_point(recording, row).level)
+
+    spot = free_spot(Spot { x, y: @above_signal(recording, row.apex.time) }, taken)
+    taken.push(spot)
+
+    color = color_of(row)
+    lines.push("""
+      <path stroke="{color}" d="M{pixels(x)} {pixels(y)}V{pixels(spot.y)}"/><circle class="apex" cx="{pixels(x)}" cy="{pixels(y)}" r="3" fill="{color}"/>
+
+      """)
+    badges.push(badge(row, spot))
+  }
+
+  lines + badges
+}
+
+// Returns a height at which a badge clears the summed signal, even on a slope. Between samples, or
+// after the last, that signal can be above the top of the plot, where the badge doesn't follow it.
+fn Frame.above_signal(self, recording: Recording, time: F64) -> F64 {
+  reach = badge_radius / (right - left) * @x.high
+  sides = max(recording.signal_at(time - reach), recording.signal_at(time + reach))
+  max(@y.pixel(max(sides, recording.signal_at(time))) - 24.0, top)
+}
+
+// Returns the lowest spot, from `wanted` up, where a badge covers no other. If there's none, the
+// badges have to overlap.
+fn free_spot(wanted: Spot, taken: [Spot]) -> Spot {
+  gap = 2.0 * badge_radius + 1.0
+  var spot = wanted
+  while spot.y >= top {
+    if taken.all(other => (other.x - spot.x).abs() >= gap or (other.y - spot.y).abs() >= gap) {
+      return spot
+    }
+
+    spot.y -= badge_radius
+  }
+
+  wanted
+}
+
+fn badge(row: Row, spot: Spot) -> Html {
+  """
+    <g class="badge" transform="translate({pixels(spot.x)} {pixels(spot.y)})"><circle r="{badge_radius}" fill="{color_of(row)}"/><text y="4">{row.id}</text></g>
+
+    """
+}
+
+fn legend(rows: [Row]) -> List<Html> {
+  if rows.is_empty() { return [] }
+  var lines: List<Html> = [
+    legend_line(
+      legend_top,
+      "header",
+      ["Apex (s)", "Height", "True area", "Past the end"],
+      "Compound",
+    ),
+  ]
+
+  for row in rows {
+    y = legend_top + legend_step * F64(row.id)
+    lost = if is_cut_off(row) {
+      "{(100.0 * row.split.after / row.true_area).to_fixed(1)}%"
+    } else {
+      "–"
+    }
+
+    numbers = [rounded(row.apex.time), rounded(row.apex.height), rounded(row.true_area), lost]
+    lines.push(badge(row, Spot { x: left + badge_radius, y: y - 4.0 }))
+    lines.push(legend_line(y, "entry", numbers, row.compound.name))
+  }
+
+  lines
+}
+
+// The name comes last, where a long one has room.
+fn legend_line(y: F64, class: Str, numbers: [Text], name: Str) -> Html {
+  var line = List<Html>()
+  for column, number in numbers {
+    x = left + 110.0 * F64(column + 1)
+    line.push("""
+      <text class="{class}" x="{x}" y="{y}" text-anchor="end">{number}</text>
+      """)
+  }
+
+  """
+    {line}<text class="{class}" x="{left + 480.0}" y="{y}">{name}</text>
+
+    """
+}
+
+// Rounds to four significant digits.
+fn rounded(value: F64) -> Text {
+  (digits, exponent) = value.decimal_digits() else panic("the truth table's numbers are finite")
+  dropped = max("{digits}".size - 4, 0)
+  kept = digits.mul_div(1, Int(10).pow(dropped), :half_even) else panic("dividing can't overflow")
+  "{F64.from_decimal(kept, exponent + dropped)}"
+}
