@@ -27,3 +27,12 @@ pub fn Axis.ticks(self, most: Int) -> List<F64> {
 fn whole(value: F64) -> Int {
   value.to_int() else panic("an axis has a finite, nonzero span")
 }
+
+// Writes a tick with an exponent if it would otherwise be too wide for the margin.
+pub fn label(tick: F64) -> Text {
+  plain = "{tick}"
+  if plain.size <= 7 { return plain }
+  (digits, exponent) = tick.abs().decimal_digits() else panic("a tick is finite")
+  shift = "{digits}".size - 1
+  "{F64.from_decimal(digits, -shift).copysign(tick)}e{exponent + shift}"
+}

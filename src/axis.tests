@@ -11,3 +11,8 @@ test "ticks are round, at any scale" {
   expect spanning(0.0, 1.2e60).ticks(3) == [0.0, 5e59, 1e60]
   expect spanning(-2.5e-90, 0.0).ticks(3) == [-2e-90, -1e-90, 0.0]
 }
+
+test "a label is short" {
+  expect [0.0, -0.25, 1500000.0, 2.5e9, 1e12, -0.000015].map(tick => label(tick))
+    == ["0", "-0.25", "1500000", "2.5e9", "1e12", "-1.5e-5"]
+}

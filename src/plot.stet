@@ -149,7 +149,7 @@ fn Frame.grid(self) -> List<Html> {
   for time in @x.ticks(14) {
     x = pixels(@x.pixel(time))
     parts.push("""
-      <path class="grid" d="M{x} {top}V{bottom}"/><text x="{x}" y="{bottom + 20.0}" text-anchor="middle">{time}</text>
+      <path class="grid" d="M{x} {top}V{bottom}"/><text x="{x}" y="{bottom + 20.0}" text-anchor="middle">{axis.label(time)}</text>
 
       """)
   }
@@ -157,7 +157,7 @@ fn Frame.grid(self) -> List<Html> {
   for level in @y.ticks(9) {
     y = pixels(@y.pixel(level))
     parts.push("""
-      <path class="grid" d="M{left} {y}H{right}"/><text x="{left - 8.0}" y="{y}" dy="4" text-anchor="end">{level}</text>
+      <path class="grid" d="M{left} {y}H{right}"/><text x="{left - 8.0}" y="{y}" dy="4" text-anchor="end">{axis.label(level)}</text>
 
       """)
   }
