@@ -54,6 +54,17 @@ fn would_overwrite(input: Path, folder: Path) -> Bool {
   false
 }
 
+// The samples of such a peak can miss it, or add up to more than its true area.
+fn warn_of_narrow_peaks(rows: [truth.Row], timing: Timing) {
+  for row in rows {
+    if row.compound.peak.width * F64(timing.rate) < 1.0 {
+      Log.line(
+        "chromatogram: warning: peak {row.id} is narrower than the time between samples, so they may not add up to its area"
+      )
+    }
+  }
+}
+
 fn run(options: Options) {
   timing = Timing(options.length, options.rate) catch problem {
     fail Failure.bad_input("{problem.message}")
@@ -62,15 +73,18 @@ fn run(options: Options) {
   listed = read_compounds(options.compounds.path(), options.compounds.text())
   peaks = listed.map(compound => compound.peak)
   recording = Recording { timing, peaks, drift: options.drift, seed: options.seed }
+  rows = truth.rows(listed, timing)
   {
     if would_overwrite(options.compounds.path(), options.out.path()) {
       fail Failure.bad_input("the output would overwrite {options.compounds.text()}")
     }
 
-    save(options.out.path(), recording, truth.rows(listed, timing))
+    save(options.out.path(), recording, rows)
   } catch io.Error(e) {
     fail Failure.write_failed("{e}")
   }
+
+  warn_of_narrow_peaks(rows, timing)
 }
 
 fn report(exit_code: u8, message: Str) -> u8 {

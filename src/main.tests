@@ -144,3 +144,14 @@ test "whatever fails, a truth table is only ever beside its own signal and plot"
     }
   })
 }
+
+test "a peak that falls between samples gets a warning" with scenarios {
+  with_tool(() => {
+    write_file("narrow.csv", "{header}narrow,7,0.49,0,1\nenough,3,0.5,0,1\n")
+    expect run_command("narrow.csv -o bed --length 10 --rate 2") == CommandResult {
+      stderr: "chromatogram: warning: peak 2 is narrower than the time between samples, so they may not add up to its area\n",
+    }
+
+    expect truth_in("bed").size == 2
+  })
+}
