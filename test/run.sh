@@ -30,6 +30,11 @@ expect_exit 0 "$PROGRAM" mix.csv --out b --length 60 --rate 10 --seed 7
 diff -r a/bed b
 [ "$(wc -l < b/signal.csv)" -eq 601 ]
 expect_text b/truth.csv '3,late,'
+expect_text b/plot.svg '>late<'
+
+# Users keep options in place of files, so the bytes mustn't vary with the machine or the build.
+cat b/signal.csv b/truth.csv | cksum > sum
+expect_text sum '2760297952 26735'
 
 expect_exit 2 "$PROGRAM" missing.csv --out c --length 60 --rate 10
 expect_text err 'no such file or folder'
