@@ -13,3 +13,16 @@
 4. Every compound has one truth row. The rows are sorted by apex time, and their ids are distinct.
 5. The same options always give the same bytes.
 6. A truth table is never left beside another run's signal or plot.
+
+## Other rules
+- The recording ends at its last sample, which is one interval before the run length.
+- A compound is listed even if its amount is 0 or it comes after the recording. A list with no compounds gives just the baseline.
+- Names may repeat, and can't have control characters. Peaks with the same apex time keep the order in which they were listed.
+- The compounds' columns may be in any order. Other columns, and spaces around cells, are ignored.
+- So that no result overflows, a compound's numbers and the drift are from 0 to 1e30, and a width is at least 1e-30.
+- The length and the rate are exact decimals, with at most 9 places and below about 9.2e9. A run has at most 1e15 samples.
+- The baseline is scaled to the run, with a few swings in each. So its course depends on the seed and the length, and not on the rate or the compounds. There's no fast noise.
+- A peak whose width is less than the time between samples gets a warning on standard error, and the files are still written.
+- The CSV files have a header and LF line endings. Numbers are written in full, maybe with an exponent, except that one smaller than about 2e-308 is written as 0.
+- A run that fails or is killed while it writes may leave the folder with no truth.csv. A run whose output would replace its own list of compounds is refused.
+- The plot goes on for 15% past the run length if any peak has more than 0.05% of its area after the last sample. A peak whose apex is then out of view has no mark, but is in the legend.
