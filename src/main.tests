@@ -85,6 +85,47 @@ test "the same options give the same bytes, and a seed doesn't change the truth"
   })
 }
 
+test "--drift 0 is flat, and --drift 8 wanders 8 times as far as --drift 1" with scenarios {
+  with_tool(() => {
+    for drift in [0, 1, 8] {
+      expect run_command("mix.csv -o {drift} --length 60 --rate 1 --seed 7 --drift {drift}")
+        == CommandResult {}
+    }
+
+    (flat, slight, strong) = (signal_in("0"), signal_in("1"), signal_in("8"))
+    expect flat.all(sample => sample.baseline == 0.0)
+    expect slight.all(sample => sample.baseline.abs() <= 1.0)
+    expect strong.any(sample => sample.baseline.abs() > 1.0)
+    for i, sample in strong {
+      expect sample.baseline == 8.0 * slight[i].baseline
+      expect (sample.signal - sample.baseline).is_near(flat[i].signal, 1e-13)
+    }
+
+    expect text_of("0/truth.csv") == text_of("8/truth.csv")
+  })
+}
+
+test "by default, the drift is 1 and the seed is 0" with scenarios {
+  with_tool(() => {
+    expect run_command("mix.csv -o a --length 60 --rate 1") == CommandResult {}
+    expect run_command("mix.csv -o b --length 60 --rate 1 --drift 1 --seed 0") == CommandResult {}
+    expect files_in("a") == files_in("b")
+  })
+}
+
+test "the baseline doesn't depend on the compounds" with scenarios {
+  with_tool(() => {
+    write_file("blank.csv", header)
+    for list in ["mix", "blank"] {
+      expect run_command("{list}.csv -o {list} --length 60 --rate 1 --drift 8") == CommandResult {}
+    }
+
+    expect signal_in("blank").map(sample => sample.signal)
+      == signal_in("mix").map(sample => sample.baseline)
+    expect truth_in("blank").is_empty()
+  })
+}
+
 test "bad input is refused, and nothing is written" with scenarios {
   with_tool(() => {
     write_file("bad.csv", "{header}a,1,0,1,1\n")
