@@ -4,6 +4,7 @@ import sim
 import server/scenarios {
   CommandResult, check_concurrent, read_file, run_command, set_disk_fault, write_file,
 }
+import ./textbook { Mix }
 
 const header = "name,retention,width,tailing,amount\n"
 const mix = "{header}late,52,1,6,30\nfirst,20,1,2,100\nsecond,24,1.5,0,40\n"
@@ -19,7 +20,17 @@ fn files_in(folder: Str) -> List<Text?> {
 }
 
 data SignalRow { time: F64, signal: F64, baseline: F64 }
-data TruthRow { id: Int, name: Text, apex_time: F64, height: F64, true_area: F64, area_inside: F64 }
+
+data TruthRow {
+  id: Int,
+  name: Text,
+  apex_time: F64,
+  height: F64,
+  true_area: F64,
+  area_before: F64,
+  area_inside: F64,
+  area_after: F64,
+}
 
 SignalRow is csv.Csv
 TruthRow is csv.Csv
@@ -70,6 +81,54 @@ test "a lone peak's highest sample is at its listed apex" with scenarios {
     top = samples.max_by(sample => sample.signal - sample.baseline) else panic("there are samples")
     expect top.time.is_near(row.apex_time, 0.005)
     expect (top.signal - top.baseline).is_near(row.height, 2e-4)
+  })
+}
+
+type Length = Int where 1 <= it <= 40
+type Rate = Int where 1 <= it <= 5
+
+data Setup { mix: Mix, length: Length, rate: Rate, drift: u8, seed: u64 }
+
+// Writes the files in bed/.
+fn Setup.run(self) {
+  write_file("listed.csv", textbook.to_csv(@mix))
+  options = "--length {@length} --rate {@rate} --drift {@drift} --seed {@seed}"
+  expect run_command("listed.csv -o bed {options}").exit_code == 0
+}
+
+test "every sample is the baseline plus the textbook's peaks" (setup: Setup) with scenarios {
+  with_tool(() => {
+    setup.run()
+    samples = signal_in("bed")
+    expect samples.size == setup.length * setup.rate
+    for i, sample in samples {
+      expect sample.time == F64(i) / F64(setup.rate)
+      expect sample.baseline.abs() <= F64(setup.drift)
+      peaks = setup.mix.sum(listed => listed.level_at(sample.time))
+      expect (sample.signal - sample.baseline).is_near(peaks, 1e-10)
+    }
+  })
+}
+
+test "every truth row has the textbook's apex and areas" (setup: Setup) with scenarios {
+  with_tool(() => {
+    setup.run()
+    rows = truth_in("bed")
+    expect rows.map(row => row.id) == List.filled_by(setup.mix.size, i => i + 1)
+    expect rows.map(row => row.name).sorted() == List.filled_by(setup.mix.size, i => "{i}")
+    expect rows.map(row => (row.apex_time, row.name)).is_sorted()
+
+    last_time = F64(setup.length) - 1.0 / F64(setup.rate)
+    for row in rows {
+      listed = setup.mix[row.name.to_int() else panic("a name is a position")]
+      expect row.height.is_near(listed.level_at(row.apex_time), 1e-10)
+      expect [-1e-4, 1e-4].all(step => listed.level_at(row.apex_time + step) <= row.height)
+
+      expect row.true_area == F64(listed.amount) and row.true_area >= row.area_inside
+      expect row.area_before.is_near(listed.area_between(-30.0, 0.0), 1e-5)
+      expect row.area_inside.is_near(listed.area_between(0.0, last_time), 1e-5)
+      expect (row.area_before + row.area_inside + row.area_after).is_near(row.true_area, 1e-10)
+    }
   })
 }
 
