@@ -4,6 +4,7 @@ import sim
 import server/scenarios {
   CommandResult, check_concurrent, read_file, run_command, set_disk_fault, write_file,
 }
+import ./picture { Picture }
 import ./textbook { Mix }
 
 const header = "name,retention,width,tailing,amount\n"
@@ -42,6 +43,8 @@ fn signal_in(folder: Str) -> List<SignalRow> {
 fn truth_in(folder: Str) -> List<TruthRow> {
   csv.decode<TruthRow>(text_of("{folder}/truth.csv"), ',')
 }
+
+fn plot_in(folder: Str) -> Picture { Picture(text_of("{folder}/plot.svg")) }
 
 // The trapezoid rule, as software under test might apply it.
 fn area_above_baseline(samples: [SignalRow]) -> F64 {
@@ -128,6 +131,40 @@ test "every truth row has the textbook's apex and areas" (setup: Setup) with sce
       expect row.area_before.is_near(listed.area_between(-30.0, 0.0), 1e-5)
       expect row.area_inside.is_near(listed.area_between(0.0, last_time), 1e-5)
       expect (row.area_before + row.area_inside + row.area_after).is_near(row.true_area, 1e-10)
+    }
+  })
+}
+
+test "the legend gives a cut-off peak's whole area, and the share that's lost" with scenarios {
+  with_tool(() => {
+    expect run_command("mix.csv -o bed --length 60 --rate 20") == CommandResult {}
+    [first, _, late] = plot_in("bed").legend() else panic("there are three compounds")
+    expect first.cells["True area"] == "100" and first.cells["Past the end"] == "–"
+
+    // Clear of the Gaussian, the share that's left is exp(1 / 72 - 7.95 / 6).
+    expect late.cells["True area"] == "30" and late.cells["Past the end"] == "27.0%"
+  })
+}
+
+fn is_to_four_digits(shown: Str, exact: F64) -> Bool {
+  picture.number(shown).is_near(exact, 0.0005 * exact)
+}
+
+test "each line of the legend has the numbers of its row in truth.csv" (setup: Setup)
+    with scenarios {
+  with_tool(() => {
+    setup.run()
+    (legend, rows) = (plot_in("bed").legend(), truth_in("bed"))
+    expect legend.size == rows.size
+    for i, row in rows {
+      cells = legend[i].cells
+      expect legend[i].badge.label == "{row.id}" and cells["Compound"] == row.name
+      expect is_to_four_digits(cells["Apex (s)"], row.apex_time)
+      expect is_to_four_digits(cells["Height"], row.height)
+      expect is_to_four_digits(cells["True area"], row.true_area)
+
+      lost = if row.true_area == 0.0 { 0.0 } else { 100.0 * row.area_after / row.true_area }
+      expect cells["Past the end"] == if lost > 0.05 { "{lost.to_fixed(1)}%" } else { "–" }
     }
   })
 }
