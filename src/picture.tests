@@ -8,6 +8,11 @@ pub type Picture { elements: List<Element> }
 
 pub data Spot { x: F64, y: F64 }
 pub data Badge { label: Text, color: Text, at: Spot }
+pub data Mark { color: Text, at: Spot }
+pub data Shape { color: Text, corners: List<Spot> }
+
+// How an axis turns values into pixels.
+pub data Scale { zero: F64, pixels_per_unit: F64 }
 
 // A line of the legend. Its cells are found by their column's heading.
 pub data Entry { badge: Badge, cells: Map<Text, Text> }
@@ -34,8 +39,20 @@ fn Picture.of_class(self, class: Str) -> List<Element> {
   @elements.filter(element => element.tag.get("class") == class)
 }
 
+fn Element.points(self) -> List<Spot> {
+  @get("points").words().map(pair => {
+    (x, some(y)) = pair.cut(',') else panic("a point has two numbers")
+    Spot { x: number(x), y: number(y) }
+  })
+}
+
+// Returns the numbers in a path of straight lines.
+fn Element.path(self) -> List<F64> {
+  @get("d").trim_prefix("M").replace("V", " ").replace("H", " ").words().map(word => number(word))
+}
+
 // A badge is a group of a circle and a text.
-fn Picture.badges(self) -> List<Badge> {
+pub fn Picture.badges(self) -> List<Badge> {
   var badges = List<Badge>()
   for i, element in @elements {
     if element.tag.get("class") != "badge" { continue }
@@ -64,4 +81,75 @@ pub fn Picture.legend(self) -> List<Entry> {
 
     Entry { badge, cells }
   })
+}
+
+pub fn Picture.time_scale(self) -> Scale { @scale('V', 0) }
+
+pub fn Picture.level_scale(self) -> Scale { @scale('H', 1) }
+
+// Works a scale out from the grid lines that run in one direction, each of which has a label.
+fn Picture.scale(self, direction: u8, coordinate: Int) -> Scale {
+  var ticks = List<(F64, F64)>()
+  for i, element in @elements {
+    if element.tag.get("class") == "grid" and element.get("d").has(direction) {
+      ticks.push((number(@elements[i + 1].text), element.path()[coordinate]))
+    }
+  }
+
+  ((low, low_pixel), (high, high_pixel)) = (ticks[0], ticks[ticks.size - 1])
+  pixels_per_unit = (high_pixel - low_pixel) / (high - low)
+  scale = Scale { zero: low_pixel - low * pixels_per_unit, pixels_per_unit }
+  for (value, pixel) in ticks { expect scale.pixel(value).is_near(pixel, 0.02) }
+  scale
+}
+
+pub fn Scale.pixel(self, value: F64) -> F64 { @zero + value * @pixels_per_unit }
+
+// Returns how many pixels a spot is inside the axes, which is negative if it's outside.
+pub fn Picture.margin_of(self, spot: Spot) -> F64 {
+  [left, top, bottom, right] = @of_class("frame")[0].path() else panic("there are two axes")
+  min(min(spot.x - left, right - spot.x), min(spot.y - top, bottom - spot.y))
+}
+
+pub fn Picture.line(self, class: Str) -> List<Spot> {
+  [line] = @of_class(class).filter(element => element.tag.name == "polyline")
+    else panic("there should be one {class} line")
+  line.points()
+}
+
+// Returns where a line that runs from left to right crosses x.
+pub fn y_at(line: [Spot], x: F64) -> F64 {
+  after = line.partition_point(spot => spot.x < x).clamp(1, line.size - 1)
+  (a, b) = (line[after - 1], line[after])
+  a.y + (b.y - a.y) * (x - a.x) / (b.x - a.x)
+}
+
+pub fn Picture.marks(self) -> List<Mark> {
+  @of_class("apex").map(dot => {
+    Mark { color: dot.get("fill"), at: Spot { x: dot.number("cx"), y: dot.number("cy") } }
+  })
+}
+
+pub fn Picture.shapes(self) -> List<Shape> {
+  @of_class("peak").map(polygon => Shape { color: polygon.get("fill"), corners: polygon.points() })
+}
+
+pub fn Picture.unrecorded_from(self) -> F64? { @of_class("unrecorded").first()?.number("x") }
+
+// The shoelace formula, in square pixels.
+pub fn Shape.area(self) -> F64 {
+  var twice = 0.0
+  for i, a in @corners {
+    b = @corners[(i + 1) % @corners.size]
+    twice += a.x * b.y - b.x * a.y
+  }
+
+  twice.abs() / 2.0
+}
+
+// A line that's drawn through a point in each pixel column is this close to the true curve.
+pub const tolerance = 0.25
+
+pub fn Spot.is_near(self, other: Spot) -> Bool {
+  @x.is_near(other.x, tolerance) and @y.is_near(other.y, tolerance)
 }

@@ -18,6 +18,15 @@ test "a long run's trace is small and in order, and keeps a spike of one sample"
   expect trace.count(point => point.level > 100.0) == 1
 }
 
+test "a long run's trace keeps a dip of one sample too" {
+  plateau = List.filled_by(25, i => {
+    Peak { retention: F64(7765 + i), width: 0.01, tailing: 0.0, amount: 5.0 }
+  })
+
+  recording = recording_of(Timing(10_000, 1), plateau.filter(peak => peak.retention != 7777.0))
+  expect signal_trace(recording).any(point => point.time == 7777.0 and point.level < 1.0)
+}
+
 test "a flat line of one sample can be drawn" {
   drawn = svg(Recording { ..recording_of(Timing(1, 1), []), drift: 0.0 }, [])
   expect drawn.contains("1 s at 1 Hz, 1 sample, drift 0, seed 3")
