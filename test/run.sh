@@ -35,6 +35,8 @@ expect_text b/plot.svg '>late<'
 # Users keep options in place of files, so the bytes mustn't vary with the machine or the build.
 cat b/signal.csv b/truth.csv | cksum > sum
 expect_text sum '2760297952 26735'
+cksum < b/plot.svg > sum
+expect_text sum '4206164335 65340'
 
 expect_exit 2 "$PROGRAM" missing.csv --out c --length 60 --rate 10
 expect_text err 'no such file or folder'
