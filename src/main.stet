@@ -30,7 +30,36 @@ Options is cli.Cli {
 // Each case holds the message for the user.
 type Failure = bad_input(Text) | write_failed(Text)
 
+// The signal and the truth table that are saved come from the same compounds and the same timing,
+// and those are the ones that the user asked for.
+claim before save(folder, recording, rows) {
+  any cli.read<Options>(_, _, _, _, _) returned options {
+    folder == options.out.path()
+      and follows_options(recording, options)
+      and any read_compounds(path, _) returned listed {
+        path == options.compounds.path()
+          and identical(recording.peaks, listed.map(compound => compound.peak))
+          and identical(rows, truth.rows(listed, recording.timing))
+      }
+  }
+}
+
+claim never uses files except [files.read, save]
+
+spec fn follows_options(recording: Recording, options: Options) -> Bool {
+  recording.timing.length == options.length
+    and recording.timing.rate == options.rate
+    and identical(recording.drift, options.drift)
+    and recording.seed == options.seed
+}
+
 fn read_compounds(path: Path, name: Str) -> List<Compound> {
+  claim if succeeds {
+    any io.read_text(from, _) returned text {
+      from == path and identical(result, compounds.parse(text))
+    }
+  }
+
   text = io.read_text(path) catch e { fail Failure.bad_input("{e}") }
   compounds.parse(text) catch e { fail Failure.bad_input("{name}: {e}") }
 }
@@ -92,6 +121,9 @@ fn report(exit_code: u8, message: Str) -> u8 {
 }
 
 fn main() -> u8 {
+  claim save.calls.size <= 1
+  claim if result == 0 { save returned _ }
+
   options = cli.read<Options>("chromatogram") catch e { return cli.report(e) }
   run(options) catch failure {
     return match failure {
