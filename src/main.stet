@@ -64,20 +64,45 @@ fn read_compounds(path: Path, name: Str) -> List<Compound> {
   compounds.parse(text) catch e { fail Failure.bad_input("{name}: {e}") }
 }
 
+fn signal_path(folder: Path) -> Path { "{folder}/signal.csv" }
+fn plot_path(folder: Path) -> Path { "{folder}/plot.svg" }
+fn truth_path(folder: Path) -> Path { "{folder}/truth.csv" }
+
 // The truth table is removed first and saved last, under a lock. So if it's there, the other files
 // belong to it, even after a crash or two runs at once.
 fn save(folder: Path, recording: Recording, rows: [truth.Row]) {
+  // Each file is made from this recording and these rows.
+  claim before io.save_with(path, _, _) { path == signal_path(folder) }
+  claim before Recording.write_csv(written, _) { identical(written, recording) }
+  claim before io.save(path, bytes, _) {
+    (path == plot_path(folder) and bytes == plot.svg(recording, rows).bytes)
+      or (path == truth_path(folder) and bytes == truth.to_csv(rows).bytes)
+  }
+
+  claim if succeeds {
+    Recording.write_csv returned _ and io.save(truth_path(folder)) returned _
+  }
+
+  // Each step waits until the one before it would survive a power cut.
+  claim before io.save_with(_, _, _) { io.remove(truth_path(folder), durable: true) returned _ }
+  claim before io.save(_, _, _) { io.save_with(signal_path(folder), durable: true) returned _ }
+  claim before io.save(path, _, _) {
+    path == plot_path(folder) or io.save(plot_path(folder), durable: true) returned _
+  }
+
+  claim never uses files except [io.make_folders, io.lock, io.remove, io.save, io.save_with]
+
   io.make_folders(folder)
   _lock = io.lock("{folder}/")
-  io.remove("{folder}/truth.csv")
-  io.save_with("{folder}/signal.csv", add => recording.write_csv(add))
-  io.save("{folder}/plot.svg", plot.svg(recording, rows))
-  io.save("{folder}/truth.csv", truth.to_csv(rows))
+  io.remove(truth_path(folder))
+  io.save_with(signal_path(folder), add => recording.write_csv(add))
+  io.save(plot_path(folder), plot.svg(recording, rows))
+  io.save(truth_path(folder), truth.to_csv(rows))
 }
 
 fn would_overwrite(input: Path, folder: Path) -> Bool {
-  for name in ["signal.csv", "plot.svg", "truth.csv"] {
-    if io.is_same_file(input, "{folder}/{name}") { return true }
+  for output in [signal_path(folder), plot_path(folder), truth_path(folder)] {
+    if io.is_same_file(input, output) { return true }
   }
 
   false
