@@ -19,15 +19,30 @@ pub fn Recording.baseline_at(self, time: F64) -> F64 {
   @drift * noise.sample(time / F64(@timing.length), noise_row)
 }
 
+// What these peaks add up to, in the order that they're listed.
+pub spec fn total_at(peaks: [Peak], time: F64) -> F64 {
+  last = peaks.last() else return 0.0
+  total_at(peaks[..peaks.size - 1], time) + last.signal_at(time)
+}
+
 pub fn Recording.signal_at(self, time: F64) -> F64 {
+  claim identical(result, @baseline_at(time) + total_at(@peaks, time))
+
   var sum = 0.0
-  for peak in @peaks { sum += peak.signal_at(time) }
+  for at, peak in @peaks {
+    invariant identical(sum, total_at(@peaks[..at], time))
+
+    sum += peak.signal_at(time)
+  }
+
   @baseline_at(time) + sum
 }
 
 pub fn Recording.sample(self, index: Int) -> Sample {
   require 0 <= index < @timing.sample_count
   claim identical(result.time, @timing.time_of(index))
+  claim identical(result.baseline, @baseline_at(result.time))
+  claim identical(result.signal, result.baseline + total_at(@peaks, result.time))
 
   time = @timing.time_of(index)
   Sample { time, signal: @signal_at(time), baseline: @baseline_at(time) }
@@ -36,14 +51,17 @@ pub fn Recording.sample(self, index: Int) -> Sample {
 // Passes the CSV to `add` a line at a time, so that a long run takes no more memory than a short
 // one.
 pub fn Recording.write_csv(self, add: fn([u8]) fails io.Error) uses nothing {
-  claim if succeeds { Recording.write_sample.calls.size == @timing.sample_count }
-  claim before Recording.write_sample(_, index, _) { index == Recording.write_sample.calls.size }
+  claim if succeeds { write_sample.calls.size == @timing.sample_count }
+  claim before write_sample(written, _) {
+    write_sample.calls.size < @timing.sample_count
+      and identical(written, @sample(write_sample.calls.size))
+  }
 
   add("time,signal,baseline\n")
-  for index in 0..@timing.sample_count { @write_sample(index, add) }
+  for index in 0..@timing.sample_count { write_sample(@sample(index), add) }
 }
 
-fn Recording.write_sample(self, index: Int, add: fn([u8]) fails io.Error) {
-  Sample { time, signal, baseline } = @sample(index)
+fn write_sample(sample: Sample, add: fn([u8]) fails io.Error) {
+  Sample { time, signal, baseline } = sample
   add("{cells.number(time)},{cells.number(signal)},{cells.number(baseline)}\n")
 }
