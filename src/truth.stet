@@ -13,6 +13,7 @@ pub fn rows(compounds: [Compound], timing: Timing) -> List<Row> uses nothing {
   claim is_in_apex_order(result)
   claim every i in 0..result.size { result[i].id == i + 1 }
   claim every row in result { has_whole_area(row) and row.true_area >= row.split.inside }
+  claim every row in result { describes_own_peak(row, timing) }
 
   numbered(in_apex_order(measured(compounds, timing)))
 }
@@ -28,15 +29,25 @@ spec fn has_whole_area(row: Row) -> Bool {
   row.true_area == row.compound.peak.amount and row.split.divides(row.true_area)
 }
 
+// The apex is that of the row's own compound, and its area is divided at the first and last
+// samples.
+spec fn describes_own_peak(row: Row, timing: Timing) -> Bool {
+  own = row.compound.peak
+  identical(row.apex, own.apex())
+    and identical(row.split, own.split_area(0.0, timing.time_of(timing.sample_count - 1)))
+}
+
 fn measured(compounds: [Compound], timing: Timing) -> List<Row> {
   claim identical(compounds_of(result), compounds)
   claim every row in result { has_whole_area(row) }
+  claim every row in result { describes_own_peak(row, timing) }
 
   compounds.map(compound => unnumbered_row(compound, timing))
 }
 
 fn unnumbered_row(compound: Compound, timing: Timing) -> Row {
   claim identical(result.compound, compound) and has_whole_area(result)
+  claim describes_own_peak(result, timing)
 
   Row {
     id: 0,
