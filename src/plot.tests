@@ -1,4 +1,6 @@
+import xml
 import ./compounds { Compound, Name }
+import ./picture { Picture }
 import ./timing { Timing }
 
 fn recording_of(timing: Timing, peaks: [Peak]) -> Recording {
@@ -73,6 +75,18 @@ test "any compounds can be drawn" (listed: List<Compound>) {
   expect not drawn.contains("NaN") and not drawn.contains("inf")
 }
 
+test "the plot is well-formed SVG, and shows any name as it's written" (name: Name) {
+  drawn = plot_of(Timing(10, 1), [compound(name, 8.0)])
+  expect xml.read_all(drawn, xml.Limits {}) succeeds
+  expect drawn.starts_with(`<svg xmlns="http://www.w3.org/2000/svg" `)
+  expect Picture(drawn).legend().map(entry => entry.cells["Compound"]) == [name]
+}
+
+test "the heading gives the options" {
+  drawn = svg(Recording { timing: Timing(30, 0.5), peaks: [], drift: 8.0, seed: 7 }, [])
+  expect drawn.contains(">30 s at 0.5 Hz, 15 samples, drift 8, seed 7<")
+}
+
 expect rounded(1234.5678) == "1235"
 expect rounded(0.000123449) == "0.0001234"
 expect rounded(0.0) == "0"
@@ -82,4 +96,7 @@ test "a tall peak after the recording doesn't flatten the rest" {
   drawn = plot_of(Timing(100, 2), [compound("a", 20.0), Compound { name: "tall", peak: tall }])
   expect drawn.contains(`text-anchor="end">10<`)  // The signal's axis still has small ticks.
   expect drawn.count(`class="peak"`) == 2 and drawn.count(`class="apex"`) == 1
+
+  plot = Picture(drawn)
+  expect plot.shapes().all(shape => shape.corners.all(corner => plot.margin_of(corner) >= 0.0))
 }
