@@ -28,6 +28,15 @@ test "another seed gives another baseline, from the first sample on" {
   expect blank(Timing(50, 1), 1).sample(0) != blank(Timing(50, 1), 2).sample(0)
 }
 
+test "every bit of the seed counts" {
+  expect baseline_of(blank(Timing(5, 1), u64(1) << each(0..64)))
+    != baseline_of(blank(Timing(5, 1), 0))
+}
+
+test "the baseline is scaled to the run" {
+  expect baseline_of(blank(Timing(5000, 0.01), 7)) == baseline_of(blank(Timing(50, 1), 7))
+}
+
 test "the rate changes where the baseline is sampled, and not its course" {
   expect blank(Timing(50, 1), 7).sample(13) == blank(Timing(50, 10), 7).sample(130)
 }
