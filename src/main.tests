@@ -313,14 +313,22 @@ test "bad input is refused, and nothing is written" with scenarios {
 }
 
 test "the list of compounds is never overwritten" with scenarios {
+  name = each("signal.csv", "plot.svg", "truth.csv")
   with_tool(() => {
-    write_file("truth.csv", mix)
-    expect run_command("truth.csv -o . --length 5 --rate 1") == CommandResult {
-      exit_code: 2,
-      stderr: "chromatogram: the output would overwrite truth.csv\n",
-    }
+    write_file(name, mix)
+    expect run_command("{name} -o . --length 5 --rate 1")
+      == CommandResult { exit_code: 2, stderr: "chromatogram: the output would overwrite {name}\n" }
 
-    expect text_of("truth.csv") == mix
+    expect text_of(name) == mix
+  })
+}
+
+test "a subnormal is written as 0, in any column" with scenarios {
+  with_tool(() => {
+    write_file("faint.csv", "{header}a,1e-310,1,0,1e-310\n")
+    expect run_command("faint.csv -o bed --length 2 --rate 1 --drift 1e-310") == CommandResult {}
+    expect text_of("bed/signal.csv") == "time,signal,baseline\n0,0,0\n1,0,0\n"
+    expect text_of("bed/truth.csv").ends_with("\n1,a,0,0,0,0,0,0\n")
   })
 }
 
