@@ -74,6 +74,7 @@ fn save(folder: Path, recording: Recording, rows: [truth.Row]) {
   // Each file is made from this recording and these rows.
   claim before io.save_with(path, _, _) { path == signal_path(folder) }
   claim before Recording.write_csv(written, _) { identical(written, recording) }
+  claim Recording.write_csv.calls.size <= 1
   claim before io.save(path, bytes, _) {
     (path == plot_path(folder) and bytes == plot.svg(recording, rows).bytes)
       or (path == truth_path(folder) and bytes == truth.to_csv(rows).bytes)
