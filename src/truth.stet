@@ -42,7 +42,7 @@ fn measured(compounds: [Compound], timing: Timing) -> List<Row> {
   claim every row in result { has_whole_area(row) }
   claim every row in result { describes_own_peak(row, timing) }
 
-  compounds.map(compound => unnumbered_row(compound, timing))
+  List.filled_by(compounds.size, i => unnumbered_row(compounds[i], timing))
 }
 
 fn unnumbered_row(compound: Compound, timing: Timing) -> Row {
