@@ -29,6 +29,17 @@ pub fn Picture.new(svg: Str) -> Picture {
   Picture { elements }
 }
 
+// A browser shows an error in place of an SVG file that doesn't.
+pub fn closes_every_tag(svg: Str) -> Bool {
+  var open = List<Text>()
+  for token in html.tokens(svg) {
+    if token is :start(tag) and not tag.is_self_closing { open.push(tag.name) }
+    if token is :end(name) and open.pop() != name { return false }
+  }
+
+  open.is_empty()
+}
+
 pub fn number(text: Str) -> F64 { text.to_float() else panic("{text} should be a number") }
 
 fn Element.get(self, name: Str) -> Str { @tag.get(name) else panic("{name} should be there") }

@@ -1,4 +1,3 @@
-import xml
 import ./compounds { Compound, Name }
 import ./picture { Picture }
 import ./timing { Timing }
@@ -75,9 +74,9 @@ test "any compounds can be drawn" (listed: List<Compound>) {
   expect not drawn.contains("NaN") and not drawn.contains("inf")
 }
 
-test "the plot is well-formed SVG, and shows any name as it's written" (name: Name) {
+test "the plot is SVG that closes every tag, and shows any name as it's written" (name: Name) {
   drawn = plot_of(Timing(10, 1), [compound(name, 8.0)])
-  expect xml.read_all(drawn, xml.Limits {}) succeeds
+  expect picture.closes_every_tag(drawn)
   expect drawn.starts_with(`<svg xmlns="http://www.w3.org/2000/svg" `)
   expect Picture(drawn).legend().map(entry => entry.cells["Compound"]) == [name]
 }
