@@ -1,5 +1,7 @@
 // These tests run the real main on a simulated machine.
 import csv
+import file_details
+import io
 import sim
 import server/scenarios {
   CommandResult, check_concurrent, read_file, run_command, set_disk_fault, write_file,
@@ -16,9 +18,9 @@ fn with_tool(scene: fn()) {
 
 fn text_of(path: Str) -> Text { read_file(path) else panic("{path} should be there") }
 
-fn files_in(folder: Str) -> List<Text?> {
-  ["signal.csv", "plot.svg", "truth.csv"].map(name => read_file("{folder}/{name}"))
-}
+const outputs: List<Text> = ["signal.csv", "plot.svg", "truth.csv"]
+
+fn files_in(folder: Str) -> List<Text?> { outputs.map(name => read_file("{folder}/{name}")) }
 
 data SignalRow { time: F64, signal: F64, baseline: F64 }
 
@@ -320,6 +322,22 @@ test "the list of compounds is never overwritten" with scenarios {
       == CommandResult { exit_code: 2, stderr: "chromatogram: the output would overwrite {name}\n" }
 
     expect text_of(name) == mix
+  })
+}
+
+fn link_in_bed(name: Str, target: Str) {
+  file_details.make_symlink_below(io.Folder.open_or_create("bed"), name, target)
+}
+
+test "links to an earlier run don't leave its truth table beside a new signal" with scenarios {
+  with_tool(() => {
+    expect run_command("mix.csv -o bed/kept --length 3 --rate 1") == CommandResult {}
+    kept = files_in("bed/kept")
+    for name in outputs { link_in_bed(name, "kept/{name}") }
+
+    outcome = run_command("mix.csv -o bed --length 5 --rate 1")
+    expect files_in("bed/kept") == kept
+    expect outcome.exit_code == 1
   })
 }
 
