@@ -341,6 +341,33 @@ test "links to an earlier run don't leave its truth table beside a new signal" w
   })
 }
 
+table Target | path: Str {
+  signal     | "signal.csv"
+  plot       | "plot.svg"
+  truth      | "truth.csv"
+  notes      | "notes.txt"
+  missing    | "missing.txt"
+}
+
+test "a run saves its own three files or nothing, wherever their names lead" (links: [Target?; 3])
+    with scenarios {
+  with_tool(() => {
+    write_file("bed/notes.txt", "mine")
+    for i, link in links {
+      if link is some(target) { link_in_bed(outputs[i], target.path) }
+    }
+
+    names = io.list_names("bed")
+    outcome = run_command("mix.csv -o bed --length 3 --rate 1")
+    expect text_of("bed/notes.txt") == "mine" and not io.exists("bed/missing.txt")
+    if links.all(link => link is none) {
+      expect outcome == CommandResult {} and files_in("bed").all(file => file is not none)
+    } else {
+      expect outcome.exit_code == 1 and io.list_names("bed") == names
+    }
+  })
+}
+
 test "a subnormal is written as 0, in any column" with scenarios {
   with_tool(() => {
     write_file("faint.csv", "{header}a,1e-310,1,0,1e-310\n")
