@@ -48,6 +48,6 @@ The proofs stop at the formulas and at the text. They show which peak and which 
 - The plot. Its legend, marks, lines and shading are read back and compared with the CSV files.
 - That the same options give the same bytes. All three files of one run are pinned by checksum.
 - That after a failed write, or two runs at once, a truth.csv is only ever beside its own signal and plot. This needs the folder's lock, as well as the order that's proved above.
-- That the list of compounds is never overwritten.
+- That the list of compounds is never overwritten, and that no file is replaced through a link.
 
 Checked at run time: that the options and the compounds are in range, and that a peak's apex, height and shares of area are never negative or NaN. The first is refused as bad input. The second would be a bug, and stops the run before anything is saved.

@@ -1,5 +1,6 @@
 // The command: reads the options and the compounds, and saves the test bed's files in a folder.
 import cli
+import file_details
 import io
 import system
 import ./compounds { Compound }
@@ -68,6 +69,10 @@ fn signal_path(folder: Path) -> Path { "{folder}/signal.csv" }
 fn plot_path(folder: Path) -> Path { "{folder}/plot.svg" }
 fn truth_path(folder: Path) -> Path { "{folder}/truth.csv" }
 
+fn output_paths(folder: Path) -> List<Path> {
+  [signal_path(folder), plot_path(folder), truth_path(folder)]
+}
+
 // The truth table is removed first and saved last, under a lock. So if it's there, the other files
 // belong to it, even after a crash or two runs at once.
 fn save(folder: Path, recording: Recording, rows: [truth.Row]) {
@@ -101,8 +106,15 @@ fn save(folder: Path, recording: Recording, rows: [truth.Row]) {
   io.save(truth_path(folder), truth.to_csv(rows))
 }
 
+// A save follows a link, and so would replace a file that may belong to another run.
+fn refuse_links(folder: Path) {
+  for output in output_paths(folder) {
+    if file_details.metadata(output, follow: false)?.kind == :link { fail io.error(output, :link) }
+  }
+}
+
 fn would_overwrite(input: Path, folder: Path) -> Bool {
-  for output in [signal_path(folder), plot_path(folder), truth_path(folder)] {
+  for output in output_paths(folder) {
     if io.is_same_file(input, output) { return true }
   }
 
@@ -130,6 +142,7 @@ fn run(options: Options) {
   recording = Recording { timing, peaks, drift: options.drift, seed: options.seed }
   rows = truth.rows(listed, timing)
   {
+    refuse_links(options.out.path())
     if would_overwrite(options.compounds.path(), options.out.path()) {
       fail Failure.bad_input("the output would overwrite {options.compounds.text()}")
     }
