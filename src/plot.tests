@@ -69,6 +69,27 @@ test "the badges of peaks that coincide are stacked" {
   expect second.x == 305.0 and second.y <= first.y - 2.0 * badge_radius
 }
 
+// Returns the ids in the plot's badges, leaving out any that a later badge is drawn over.
+fn legible_ids(plot: Picture) -> List<Text> {
+  badges = plot.badges().filter(badge => plot.margin_of(badge.at) >= 0.0)
+  var ids = List<Text>()
+  for i, badge in badges {
+    is_covered = badges[i + 1..].any(later => {
+      (later.at.x - badge.at.x).hypot(later.at.y - badge.at.y) < 2.0 * badge_radius
+    })
+
+    if not is_covered { ids.push(badge.label) }
+  }
+
+  ids
+}
+
+test "both numbers show when the two tallest peaks overlap" {
+  first = Peak { retention: 300.0, width: 4.0, tailing: 3.0, amount: 100.0 }
+  listed = [first, Peak { ..first, retention: 301.0 }].map(peak => Compound { name: "a", peak })
+  expect legible_ids(Picture(plot_of(Timing(600, 2), listed))) == ["1", "2"]
+}
+
 test "any compounds can be drawn" (listed: List<Compound>) {
   drawn = plot_of(Timing(10, 1), listed.map(each => Compound { ..each, name: "a" }))
   expect not drawn.contains("NaN") and not drawn.contains("inf")
