@@ -90,6 +90,25 @@ test "both numbers show when the two tallest peaks overlap" {
   expect legible_ids(Picture(plot_of(Timing(600, 2), listed))) == ["1", "2"]
 }
 
+// The peaks fall within 26 seconds of a 600-second run, so their badges compete for room.
+data Crowded { tenths_late: u8, amount: u8 }
+
+type Crowd = List<Crowded> where it.size <= 25
+
+test "every peak of a crowd has a number that can be read" (crowd: Crowd) {
+  start = each(0.0, 300.0, 574.0)
+  listed = crowd.map(member => {
+    retention = start + F64(member.tenths_late) / 10.0
+    Compound {
+      name: "a",
+      peak: Peak { retention, width: 4.0, tailing: 0.0, amount: F64(member.amount) },
+    }
+  })
+
+  plot = Picture(plot_of(Timing(600, 0.5), listed))
+  expect legible_ids(plot) == List.filled_by(crowd.size, i => "{i + 1}")
+}
+
 test "any compounds can be drawn" (listed: List<Compound>) {
   drawn = plot_of(Timing(10, 1), listed.map(each => Compound { ..each, name: "a" }))
   expect not drawn.contains("NaN") and not drawn.contains("inf")
