@@ -216,7 +216,8 @@ test "a mark is at its row's apex time, and its height above the baseline" (setu
       expect plot.badges().any(badge => {
         badge.label == "{row.id}"
           and badge.color == color
-          and badge.at.x == mark.at.x
+          and badge.at == mark.leads_to
+          and (badge.at.x == mark.at.x or plot.is_along_top(badge.at))
           and plot.margin_of(badge.at) >= 0.0
       })
     }

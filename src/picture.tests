@@ -8,7 +8,7 @@ pub type Picture { elements: List<Element> }
 
 pub data Spot { x: F64, y: F64 }
 pub data Badge { label: Text, color: Text, at: Spot }
-pub data Mark { color: Text, at: Spot }
+pub data Mark { color: Text, at: Spot, leads_to: Spot }
 pub data Shape { color: Text, corners: List<Spot> }
 
 // How an axis turns values into pixels.
@@ -59,7 +59,8 @@ fn Element.points(self) -> List<Spot> {
 
 // Returns the numbers in a path of straight lines.
 fn Element.path(self) -> List<F64> {
-  @get("d").trim_prefix("M").replace("V", " ").replace("H", " ").words().map(word => number(word))
+  spaced = @get("d").trim_prefix("M").replace("V", " ").replace("H", " ").replace("L", " ")
+  spaced.words().map(word => number(word))
 }
 
 // A badge is a group of a circle and a text.
@@ -122,6 +123,8 @@ pub fn Picture.margin_of(self, spot: Spot) -> F64 {
   min(min(spot.x - left, right - spot.x), min(spot.y - top, bottom - spot.y))
 }
 
+pub fn Picture.is_along_top(self, spot: Spot) -> Bool { spot.y == @of_class("frame")[0].path()[1] }
+
 pub fn Picture.line(self, class: Str) -> List<Spot> {
   [line] = @of_class(class).filter(element => element.tag.name == "polyline")
     else panic("there should be one {class} line")
@@ -135,10 +138,24 @@ pub fn y_at(line: [Spot], x: F64) -> F64 {
   a.y + (b.y - a.y) * (x - a.x) / (b.x - a.x)
 }
 
+// A mark is a dot, which comes after the line that leads from it to a badge.
 pub fn Picture.marks(self) -> List<Mark> {
-  @of_class("apex").map(dot => {
-    Mark { color: dot.get("fill"), at: Spot { x: dot.number("cx"), y: dot.number("cy") } }
-  })
+  var marks = List<Mark>()
+  for i, dot in @elements {
+    if dot.tag.get("class") != "apex" { continue }
+    at = Spot { x: dot.number("cx"), y: dot.number("cy") }
+    line = @elements[i - 1].path()
+    expect Spot { x: line[0], y: line[1] } == at
+    leads_to = match line[2..] {
+      [y] => Spot { x: at.x, y }
+      [x, y] => Spot { x, y }
+      else => panic("a mark's line is straight")
+    }
+
+    marks.push(Mark { color: dot.get("fill"), at, leads_to })
+  }
+
+  marks
 }
 
 pub fn Picture.shapes(self) -> List<Shape> {

@@ -63,10 +63,16 @@ test "the time after the recording is shown only if a peak runs into it" {
 }
 
 test "the badges of peaks that coincide are stacked" {
-  first = free_spot(Spot { x: 300.0, y: 400.0 }, [])
-  second = free_spot(Spot { x: 305.0, y: 400.0 }, [first])
+  first = free_spot(Spot { x: 300.0, y: 400.0 }, []) else panic("there's room")
+  second = free_spot(Spot { x: 305.0, y: 400.0 }, [first]) else panic("there's room")
   expect first == Spot { x: 300.0, y: 400.0 }
   expect second.x == 305.0 and second.y <= first.y - 2.0 * badge_radius
+}
+
+test "a badge with no room above its peak takes the nearest place along the top" {
+  wanted = Spot { x: 305.0, y: top }
+  expect free_spot(wanted, [wanted]) == Spot { x: 279.0, y: top }
+  expect free_spot(wanted, top_row) is none
 }
 
 // Returns the ids in the plot's badges, leaving out any that a later badge is drawn over.
@@ -107,6 +113,7 @@ test "every peak of a crowd has a number that can be read" (crowd: Crowd) {
 
   plot = Picture(plot_of(Timing(600, 0.5), listed))
   expect legible_ids(plot) == List.filled_by(crowd.size, i => "{i + 1}")
+  expect plot.marks().map(mark => mark.leads_to) == plot.badges()[..crowd.size].map(each => each.at)
 }
 
 test "any compounds can be drawn" (listed: List<Compound>) {

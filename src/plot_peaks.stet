@@ -7,11 +7,19 @@ const colors: List<Text> = [
 
 const badge_radius = 10.0
 
+// The centers of two badges are at least this many pixels apart, which leaves a gap between them.
+const badge_pitch = 21
+
 // A peak's shading stops where it's thinner than this many pixels.
 const thinnest_shading = 0.1
 
 // A position on the page.
 data Spot { x: F64, y: F64 }
+
+// The places for badges that have no room above their peaks.
+const top_row: List<Spot> = List.filled_by(columns / badge_pitch + 1, i => {
+  Spot { x: left + F64(badge_pitch * i), y: top }
+})
 
 fn color_of(row: Row) -> Text { colors[(row.id - 1) % colors.size] }
 
@@ -68,12 +76,17 @@ fn Frame.apex_marks(self, recording: Recording, rows: [Row]) -> List<Html> {
     x = @x.pixel(row.apex.time)
     y = @y.pixel(apex_point(recording, row).level)
 
-    spot = free_spot(Spot { x, y: @above_signal(recording, row.apex.time) }, taken)
-    taken.push(spot)
+    // If there's no room left, the badges have to overlap.
+    var spot = Spot { x, y: @above_signal(recording, row.apex.time) }
+    if free_spot(spot, taken) is some(free) {
+      spot = free
+      taken.push(free)
+    }
 
     color = color_of(row)
+    to_badge = if spot.x == x { "V{pixels(spot.y)}" } else { "L{pixels(spot.x)} {pixels(spot.y)}" }
     lines.push("""
-      <path stroke="{color}" d="M{pixels(x)} {pixels(y)}V{pixels(spot.y)}"/><circle class="apex" cx="{pixels(x)}" cy="{pixels(y)}" r="3" fill="{color}"/>
+      <path stroke="{color}" d="M{pixels(x)} {pixels(y)}{to_badge}"/><circle class="apex" cx="{pixels(x)}" cy="{pixels(y)}" r="3" fill="{color}"/>
 
       """)
     badges.push(badge(row, spot))
@@ -90,20 +103,22 @@ fn Frame.above_signal(self, recording: Recording, time: F64) -> F64 {
   max(@y.pixel(max(sides, recording.signal_at(time))) - 24.0, top)
 }
 
-// Returns the lowest spot, from `wanted` up, where a badge covers no other. If there's none, the
-// badges have to overlap.
-fn free_spot(wanted: Spot, taken: [Spot]) -> Spot {
-  gap = 2.0 * badge_radius + 1.0
+// Returns the lowest spot, from `wanted` up, where a badge covers no other. If there's none, it's
+// the nearest one along the top of the plot, which is above the whole signal.
+fn free_spot(wanted: Spot, taken: [Spot]) -> Spot? {
   var spot = wanted
   while spot.y >= top {
-    if taken.all(other => (other.x - spot.x).abs() >= gap or (other.y - spot.y).abs() >= gap) {
-      return spot
-    }
-
+    if spot.is_clear_of(taken) { return spot }
     spot.y -= badge_radius
   }
 
-  wanted
+  top_row.filter(each => each.is_clear_of(taken)).min_by(each => (each.x - wanted.x).abs())
+}
+
+fn Spot.is_clear_of(self, taken: [Spot]) -> Bool {
+  taken.all(
+    other => (other.x - @x).abs() >= F64(badge_pitch) or (other.y - @y).abs() >= F64(badge_pitch)
+  )
 }
 
 fn badge(row: Row, spot: Spot) -> Html {
