@@ -133,6 +133,13 @@ test "the heading gives the options" {
   expect drawn.contains(">30 s at 0.5 Hz, 15 samples, drift 8, seed 7<")
 }
 
+test "a large area doesn't run into the height beside it" {
+  large = Peak { retention: 5.0, width: 1.0, tailing: 0.0, amount: 1.234e17 }
+  [entry] = Picture(plot_of(Timing(10, 1), [Compound { name: "a", peak: large }])).legend()
+    else panic("there's one compound")
+  expect entry.cells["Height"] == "4.923e16" and entry.cells["True area"] == "1.234e17"
+}
+
 expect rounded(1234.5678) == "1235"
 expect rounded(0.000123449) == "0.0001234"
 expect rounded(0.0) == "0"
