@@ -140,6 +140,15 @@ test "a large area doesn't run into the height beside it" {
   expect entry.cells["Height"] == "4.923e16" and entry.cells["True area"] == "1.234e17"
 }
 
+// A column is 110 pixels wide, and a digit takes up to 9.
+test "a number of any size fits its column, and is right to four digits" (digits: u32) {
+  for exponent in -40..=60 {
+    value = F64.from_decimal(Int(digits), exponent)
+    expect rounded(value).size <= 11
+    expect picture.number(rounded(value)).is_near(value, 0.0005 * value)
+  }
+}
+
 expect rounded(1234.5678) == "1235"
 expect rounded(0.000123449) == "0.0001234"
 expect rounded(0.0) == "0"
