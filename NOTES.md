@@ -28,4 +28,4 @@
 - If signal.csv, plot.svg or truth.csv is a symbolic link, the run changes nothing and exits with 1. The folder itself may be a link.
 - The plot goes on for 15% past the run length if any peak has more than 0.05% of its area after the last sample. A peak whose apex is then out of view has no mark, but is in the legend.
 - A peak's number is above its apex, or along the top of the plot if there's no room there. Numbers overlap only once the top is full too, which takes more than 25 peaks.
-- The legend rounds to four significant digits. "Past the end" is the share of the true area after the last sample, or a dash if that's 0.05% or less.
+- The legend rounds to four significant digits, with an exponent where a number wouldn't fit. "Past the end" is the share of the true area after the last sample, or a dash if that's 0.05% or less.

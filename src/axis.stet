@@ -28,11 +28,12 @@ fn whole(value: F64) -> Int {
   value.to_int() else panic("an axis has a finite, nonzero span")
 }
 
-// Writes a tick with an exponent if it would otherwise be too wide for the margin.
-pub fn label(tick: F64) -> Text {
-  plain = "{tick}"
-  if plain.size <= 7 { return plain }
-  (digits, exponent) = tick.abs().decimal_digits() else panic("a tick is finite")
+// Writes a round value, with an exponent if it would otherwise take more than `room` characters.
+// By default that's the room in an axis's margin.
+pub fn label(value: F64, room: Int = 7) -> Text {
+  plain = "{value}"
+  if plain.size <= room { return plain }
+  (digits, exponent) = value.abs().decimal_digits() else panic("a label's value is finite")
   shift = "{digits}".size - 1
-  "{F64.from_decimal(digits, -shift).copysign(tick)}e{exponent + shift}"
+  "{F64.from_decimal(digits, -shift).copysign(value)}e{exponent + shift}"
 }

@@ -171,10 +171,13 @@ fn legend_line(y: F64, class: Str, numbers: [Text], name: Str) -> Html {
     """
 }
 
+// The number of characters that fit in a column of the legend.
+const column_room = 11
+
 // Rounds to four significant digits.
 fn rounded(value: F64) -> Text {
   (digits, exponent) = value.decimal_digits() else panic("the truth table's numbers are finite")
   dropped = max("{digits}".size - 4, 0)
   kept = digits.mul_div(1, Int(10).pow(dropped), :half_even) else panic("dividing can't overflow")
-  "{F64.from_decimal(kept, exponent + dropped)}"
+  axis.label(F64.from_decimal(kept, exponent + dropped), column_room)
 }
