@@ -23,6 +23,16 @@ test "columns are found by name, and others are ignored" {
     == parse("{header}β-pinene,1,2,3,4\n")
 }
 
+test "spaces around a quoted name are ignored" {
+  expect parse("retention, name, width, tailing, amount\n1, \"2,4-D\" , 2, 3, 4\n")
+    == parse("{header}\"2,4-D\",1,2,3,4\n")
+}
+
+test "other columns are ignored even if they share a name" {
+  expect parse("name,retention,unit,width,unit,tailing,amount\na,1,s,2,s,3,4\n")
+    == parse("{header}a,1,2,3,4\n")
+}
+
 test "a blank run has only the header" { expect parse(header).is_empty() }
 
 test "a bad row is refused, with its line and column" {
