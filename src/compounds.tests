@@ -33,6 +33,52 @@ test "other columns are ignored even if they share a name" {
     == parse("{header}a,1,2,3,4\n")
 }
 
+table Spaces | text: Str {
+  no         | ""
+  one        | " "
+  tab        | "\t "
+}
+
+// How a column is written. The columns go in the order of their `place`.
+data Layout { place: u8, before: Spaces, after: Spaces, is_quoted: Bool }
+
+table Other | heading: Str {
+  unnamed   | ""
+  unit      | "unit"
+  note      | "note"
+}
+
+fn Layout.cell(self, text: Str) -> Text {
+  quote = if @is_quoted or text.has(',') { "\"" } else { "" }
+  "{@before.text}{quote}{text}{quote}{@after.text}"
+}
+
+test "the layout of a list doesn't change its compounds" (
+  own: [Layout; 5],
+  others: List<(Other, Layout)>,
+  blank: Spaces,
+) {
+  var columns: List<(Layout, Text, Text)> =
+    others.map(((other, layout)) => (layout, "{other.heading}", "7"))
+  for i, heading in ["name", "retention", "width", "tailing", "amount"] {
+    columns.push((own[i], heading, if i == 0 { "2,4-D" } else { "{i}" }))
+  }
+
+  columns.sort_by(column => column.0.place)
+  headings = columns.map(((layout, heading, _)) => layout.cell(heading)).join(",")
+  row = columns.map(((layout, _, value)) => layout.cell(value)).join(",")
+  peak = Peak { retention: 1.0, width: 2.0, tailing: 3.0, amount: 4.0 }
+  (mark, ending) = each(("", "\n"), ("\u{feff}", "\r\n"))
+  expect parse("{mark}{headings}{ending}{row}{ending}{blank.text}{ending}")
+    == [Compound { name: "2,4-D", peak }]
+}
+
+test "one of the five columns can't be given twice" {
+  heading = each("name", "retention", "width", "tailing", "amount")
+  written = each("{heading}", " {heading} ", " \"{heading}\"")
+  expect problem_with("{written},{header}9,a,1,2,3,4\n") != "no problem"
+}
+
 test "a blank run has only the header" { expect parse(header).is_empty() }
 
 test "a bad row is refused, with its line and column" {
