@@ -18,7 +18,7 @@
 - The recording ends at its last sample, which is one interval before the run length.
 - A compound is listed even if its amount is 0 or it comes after the recording. A list with no compounds gives just the baseline.
 - Names may repeat, and can't have control characters. Peaks with the same apex time keep the order in which they were listed.
-- The compounds' columns may be in any order. Other columns, and spaces around cells, are ignored.
+- The compounds' columns may be in any order. Other columns, blank lines and spaces around cells are ignored. A list that repeats one of the five columns is refused.
 - So that no result overflows, a compound's numbers and the drift are from 0 to 1e30, and a width is at least 1e-30.
 - The length and the rate are exact decimals, with at most 9 places and below about 9.2e9. A run has at most 1e15 samples.
 - The baseline is scaled to the run, with a few swings in each. So its course depends on the seed and the length, and not on the rate or the compounds. There's no fast noise.
