@@ -96,6 +96,9 @@ fn save(folder: Path, recording: Recording, rows: [truth.Row]) {
     path == plot_path(folder) or io.save(plot_path(folder), durable: true) returned _
   }
 
+  // Nothing is removed but the earlier run's truth table.
+  claim before io.remove(path, _) { path == truth_path(folder) and io.save_with never called }
+
   claim never uses files except [io.make_folders, io.lock, io.remove, io.save, io.save_with]
 
   io.make_folders(folder)
