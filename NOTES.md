@@ -1,10 +1,12 @@
 # Notes
 
 ## Open questions about the spec
-- **Whose apex is it, when peaks overlap?** The truth table gives the apex and height of each peak by itself, without its neighbors or the baseline. The summed signal may peak a little to one side, and has no maximum at all for a shoulder.
+- **Whose apex is it, when peaks overlap?** The truth table gives the apex and height of each peak by itself, without its neighbors or the baseline. The summed signal may peak a little to one side, and has no maximum at all for a shoulder. In README.md's example, theophylline is listed at 151.16 s and 22.98 high, while the peaks' sum tops out at 150.8 s and 25.25, and caffeic acid is only a shoulder. Should the table list the sum's apex too?
 - **What are width, tailing and amount?** They're taken as the parameters of an exponentially modified Gaussian: its standard deviation, the time constant of its tail, and its whole area. The retention time is the Gaussian's center, so a tailing peak's apex comes after it.
 - **What if the run length times the rate isn't a whole number?** No CSV can have exactly that many samples, so the options are refused, and not rounded.
-- **What is "the area inside the recording"?** It's taken as the integral of the peak's curve from the first sample to the last. Adding up the samples of a peak that's narrower than the time between them can give more than its true area.
+- **What is "the area inside the recording"?** It's taken as the integral of the peak's curve from the first sample to the last. Adding up the samples of a peak that's narrower than the time between them can give more than its true area: four times as much, for a width of 0.1 s at 1 Hz. Such a peak gets a warning. Should it be refused?
+- **Should a run that's interrupted keep the earlier one?** The earlier truth.csv is removed as soon as writing starts, so Ctrl-C during a long run leaves the earlier signal and plot without it. Keeping it until the new files are ready would shorten that time to a moment.
+- **How many compounds must a list be able to hold?** Placing the plot's numbers takes time that grows with the square of the count. A run of 3,600 samples takes under a second with 1,000 compounds, and over a minute with 30,000. Placing them by the drawn line would cure that, and would stop a number from sometimes covering the tip of a crowded peak, but it would change the bytes of most plots.
 
 ## Rules that must always hold
 1. A true area is the area of the whole peak, including the tail past the last sample. It's never less than the area inside the recording.
@@ -24,6 +26,7 @@
 - The baseline is scaled to the run, with a few swings in each. So its course depends on the seed and the length, and not on the rate or the compounds. There's no fast noise.
 - A peak whose width is less than the time between samples gets a warning on standard error, and the files are still written.
 - The CSV files have a header and LF line endings. Numbers are written in full, maybe with an exponent, except that one smaller than about 2e-308 is written as 0.
+- The three parts of an area are right to about 1e-15 of the whole, so a part that is smaller than that may be written as 0.
 - A run that fails or is killed while it writes may leave the folder with no truth.csv. A run whose output would replace its own list of compounds is refused.
 - If signal.csv, plot.svg or truth.csv is a symbolic link, the run changes nothing and exits with 1. The folder itself may be a link.
 - The plot goes on for 15% past the run length if any peak has more than 0.05% of its area after the last sample. A peak whose apex is then out of view has no mark, but is in the legend.

@@ -29,14 +29,14 @@ Each peak is an exponentially modified Gaussian. `retention` is the Gaussian's c
 ## What's proved, and what's tested
 Proved, about the values before they're written as text:
 - The signal, the plot and the truth table are made from one list of compounds, which is read from the file that you name, and from the length, rate, drift and seed that you give.
-- The sample count is exactly the length times the rate. Each sample is written once, in order, and sample i's time is i ÷ rate, apart from rounding.
+- The sample count is exactly the length times the rate. The samples are made once each, in order, and sample i's time is i ÷ rate, apart from rounding.
 - Each sample's signal is its baseline plus every listed peak at that time, and nothing else.
 - Each compound has one truth row. The rows are sorted by apex time, and numbered 1, 2, 3 and so on.
 - A row's apex, height and three parts are worked out from its own compound, and the parts are divided at the first and last samples.
-- Each true area is the compound's whole amount, and is never less than `area_inside`. The three parts add up to it, apart from rounding.
+- Each true area is the compound's whole amount, and is never less than `area_inside`. The three parts add up to it, to within 1e-14 of it plus 1e-30. This isn't a bound on the sum of the samples, which can be far more for a peak that's narrower than the time between them.
 
 Proved, about saving:
-- An earlier truth.csv is removed before anything is saved, and the new one is saved only after the signal and the plot are on the disk.
+- An earlier truth.csv is removed before anything is saved, and nothing else is removed. The new one is saved only after the signal and the plot are on the disk.
 - A run that exits with 0 has saved all three files, unless it only printed the help.
 
 The compiler also checks that the code which makes the three files' contents uses no clock, random source or other outside state, and that only one function writes files.
@@ -44,8 +44,8 @@ The compiler also checks that the code which makes the three files' contents use
 The proofs stop at the formulas and at the text. They show which peak and which options each number comes from, and not that the formula for it is right. Nor do they show that a valid run succeeds. These are only tested:
 - That the peak's curve has the right shape and really has that area, and that the apex, the height and each of the three parts are right. They're compared with numerical integration, and both CSV files are compared with a textbook model on generated runs.
 - That the baseline is smooth, follows the seed, and scales with the drift and stays within it.
-- Reading the options and the compounds, the names of the files, and the text of the CSV files.
-- The plot. Its legend, marks, lines and shading are read back and compared with the CSV files.
+- Reading the options and the compounds, the names of the files, and the text of the CSV files, including that each sample and each truth row gets one line.
+- The plot. Its legend, marks, lines and shading are read back and compared with the CSV files. Up to 25 crowded peaks each keep a number that can be read.
 - That the same options give the same bytes. All three files of one run are pinned by checksum.
 - That after a failed write, or two runs at once, a truth.csv is only ever beside its own signal and plot. This needs the folder's lock, as well as the order that's proved above.
 - That the list of compounds is never overwritten, and that no file is replaced through a link.
