@@ -1,12 +1,7 @@
 # Notes
 
 ## Open questions about the spec
-- **Whose apex is it, when peaks overlap?** The truth table gives the apex and height of each peak by itself, without its neighbors or the baseline. The summed signal may peak a little to one side, and has no maximum at all for a shoulder. In README.md's example, theophylline is listed at 151.16 s and 22.98 high, while the peaks' sum tops out at 150.8 s and 25.25, and caffeic acid is only a shoulder. Should the table list the sum's apex too?
-- **What are width, tailing and amount?** They're taken as the parameters of an exponentially modified Gaussian: its standard deviation, the time constant of its tail, and its whole area. The retention time is the Gaussian's center, so a tailing peak's apex comes after it.
-- **What if the run length times the rate isn't a whole number?** No CSV can have exactly that many samples, so the options are refused, and not rounded.
-- **What is "the area inside the recording"?** It's taken as the integral of the peak's curve from the first sample to the last. Adding up the samples of a peak that's narrower than the time between them can give more than its true area: four times as much, for a width of 0.1 s at 1 Hz. Such a peak gets a warning. Should it be refused?
-- **Should a run that's interrupted keep the earlier one?** The earlier truth.csv is removed as soon as writing starts, so Ctrl-C during a long run leaves the earlier signal and plot without it. Keeping it until the new files are ready would shorten that time to a moment.
-- **How many compounds must a list be able to hold?** Placing the plot's numbers takes time that grows with the square of the count. A run of 3,600 samples takes under a second with 1,000 compounds, and over a minute with 30,000. Placing them by the drawn line would cure that, and would stop a number from sometimes covering the tip of a crowded peak, but it would change the bytes of most plots.
+- **May a found peak leave its start and end blank, when the table has those columns?** It's refused as a bad number, like a blank number in a list of compounds.
 
 ## Rules that must always hold
 1. A true area is the area of the whole peak, including the tail past the last sample. It's never less than the area inside the recording.
@@ -15,8 +10,16 @@
 4. Every compound has one truth row. The rows are sorted by apex time, and their ids are distinct.
 5. The same options always give the same bytes.
 6. A truth table is never left beside another run's signal or plot.
+7. In a score, every true peak and every found peak is in exactly one row, and no pair is further apart than the window.
+8. A table of exactly the peaks that aren't absent, with their apex times and expected areas, passes with every error 0.00.
+9. Scoring changes no file, and the order of the found rows never changes the report.
 
 ## Other rules
+### Making a test bed
+- The truth table gives the apex and height of each peak by itself, without its neighbors or the baseline. The summed signal may peak a little to one side, and has no maximum at all for a shoulder.
+- Width, tailing and amount are an exponentially modified Gaussian's standard deviation, the time constant of its tail, and its whole area. The retention time is the Gaussian's center, so a tailing peak's apex comes after it.
+- If the run length times the rate isn't a whole number, the options are refused, and not rounded.
+- The area inside the recording is the integral of the peak's curve from the first sample to the last, and not the sum of its samples.
 - The recording ends at its last sample, which is one interval before the run length.
 - A compound is listed even if its amount is 0 or it comes after the recording. A list with no compounds gives just the baseline.
 - Names may repeat, and can't have control characters. Peaks with the same apex time keep the order in which they were listed.
@@ -24,11 +27,24 @@
 - So that no result overflows, a compound's numbers and the drift are from 0 to 1e30, and a width is at least 1e-30.
 - The length and the rate are exact decimals, with at most 9 places and below about 9.2e9. A run has at most 1e15 samples.
 - The baseline is scaled to the run, with a few swings in each. So its course depends on the seed and the length, and not on the rate or the compounds. There's no fast noise.
-- A peak whose width is less than the time between samples gets a warning on standard error, and the files are still written.
+- A peak whose width is less than the time between samples only gets a warning on standard error, and the files are still written. Its samples can add up to several times its true area.
 - The CSV files have a header and LF line endings. Numbers are written in full, maybe with an exponent, except that one smaller than about 2e-308 is written as 0.
 - The three parts of an area are right to about 1e-15 of the whole, so a part that is smaller than that may be written as 0.
-- A run that fails or is killed while it writes may leave the folder with no truth.csv. A run whose output would replace its own list of compounds is refused.
+- A run that fails or is interrupted while it writes may leave the folder with no truth.csv, and so lose the earlier one. A run whose output would replace its own list of compounds is refused.
 - If signal.csv, plot.svg or truth.csv is a symbolic link, the run changes nothing and exits with 1. The folder itself may be a link.
 - The plot goes on for 15% past the run length if any peak has more than 0.05% of its area after the last sample. A peak whose apex is then out of view has no mark, but is in the legend.
-- A peak's number is above its apex, or along the top of the plot if there's no room there. Numbers overlap only once the top is full too, which takes more than 25 peaks.
+- A peak's number is above its apex, or along the top of the plot if there's no room there. Numbers overlap only once the top is full too, which takes more than 25 peaks. One may cover the tip of a crowded peak. Placing them takes under a second for 1,000 compounds, and over a minute for 30,000.
 - The legend rounds to four significant digits, with an exponent where a number wouldn't fit. "Past the end" is the share of the true area after the last sample, or a dash if that's 0.05% or less.
+
+### Scoring
+- Only a first argument of `score` means this command. A list of compounds with that name can be given as `./score`, or after an option.
+- The found table's layout is as free as a list of compounds', and one that repeats any of its four columns is refused. Its numbers are from -1e30 to 1e30, and it may have no rows. The window and the tolerance are from 0 to 1e6.
+- All times, and the window, are rounded to the nearest millisecond before they're compared, even a start with its own end. A time is rounded as the report would write it, and a half goes away from 0, so 1.0005 is 1.001.
+- True peaks are ordered by rounded apex time, then expected area, then id. Found peaks are ordered by rounded apex time, then area, then unrounded time, and the extras are listed in that order.
+- If pairings tie on the count of pairs and the total of time differences, the one whose first differing pair has the earlier true peak is taken, or else the earlier found peak.
+- Two tables of 2,000 peaks score within ten seconds, however crowded.
+- An error is worked out in floats and then rounded to two decimals, with a half going away from 0. It's never `-0.00`, and is `inf` or `-inf` if it's too large to compute. It's the printed error that's compared with the tolerance.
+- The report's names, times and areas are written as in the truth table, unrounded. Cells that don't apply are empty.
+- Only the header and the last sample of signal.csv are read, so damage between them isn't noticed.
+- Scoring waits for a run that's saving into the same folder.
+- With exit code 2, there's a reason on standard error and nothing on standard output. With 1, which includes a closed pipe, the reason takes the place of the counts.
