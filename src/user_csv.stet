@@ -1,0 +1,33 @@
+// Reads a table that a user wrote. Its columns may be in any order, and other columns, blank lines
+// and spaces around cells are ignored.
+import csv
+
+const padding = ascii_set(" \t")
+
+// Drops the spaces that strict CSV refuses: those beside a quoted cell, or alone on a line.
+fn without_stray_spaces(text: Str) -> Text {
+  trimmed = text.lines().map(line => line.trim_chars(padding)).join("\n")
+  csv.repair(trimmed, ',', csv.Leniency { trim_around_quotes: true })
+}
+
+// Other columns may share a name, but if one of Row's did, there'd be no telling which was meant.
+fn refuse_repeated_columns<Row: csv.Csv>(text: Str) {
+  var header = csv.reader(text, ',')
+  _ = header.next()
+  for name in csv.column_names<Row>() {
+    if header.row.count(cell => cell.trim_chars(padding) == name) > 1 {
+      fail csv.ParseError { line: header.line, kind: :duplicate_column }
+    }
+  }
+}
+
+pub fn decode<Row: csv.Csv + Owned>(text: Str) -> List<Row> {
+  strict = without_stray_spaces(text)
+  refuse_repeated_columns<Row>(strict)
+  options = csv.Options {
+    header_rules: csv.HeaderRules { duplicate_names: :first },
+    max_row_bytes: strict.size,  // The whole table is in memory already.
+  }
+
+  csv.decode_with<Row>(strict, options, records: csv.RecordOptions { trim_cells: true })
+}
