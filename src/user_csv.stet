@@ -10,6 +10,13 @@ fn without_stray_spaces(text: Str) -> Text {
   csv.repair(trimmed, ',', csv.Leniency { trim_around_quotes: true })
 }
 
+pub fn column_names(text: Str) -> List<Text> {
+  strict = without_stray_spaces(text)
+  var header = csv.reader(strict, ',')
+  _ = header.next()
+  header.row.map(cell => Text(cell.trim_chars(padding)))
+}
+
 // Other columns may share a name, but if one of Row's did, there'd be no telling which was meant.
 fn refuse_repeated_columns<Row: csv.Csv>(text: Str) {
   var header = csv.reader(text, ',')
