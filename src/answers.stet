@@ -1,0 +1,46 @@
+// Reads back what a score needs from a test bed's files.
+import csv
+import ./millis { Seconds }
+import ./peak { Quantity }
+
+pub data TruePeak {
+  id: Int,
+  name: Text,
+  apex_time: Seconds,
+  true_area: Quantity,
+  area_inside: Quantity,
+}
+
+pub data Answers { peaks: List<TruePeak>, last_time: Seconds }
+
+data SignalRow { time: Seconds, signal: F64, baseline: F64 }
+
+TruePeak is csv.Csv
+SignalRow is csv.Csv
+
+pub table SignalProblem | message: LogLine {
+  bad_header            | "the header isn't time,signal,baseline"
+  no_last_sample        | "it doesn't end with a sample"
+}
+
+pub fn true_peaks(truth_csv: Str) -> List<TruePeak> {
+  // A name can be of any length.
+  csv.decode_with<TruePeak>(truth_csv, csv.Options { max_row_bytes: truth_csv.size })
+}
+
+// A signal can be larger than memory, so this takes just its first and last few lines, which may
+// overlap.
+pub fn last_time(head: Str, tail: Str) -> Seconds {
+  header = head.lines().first() else ""
+  if header != "time,signal,baseline" { fail SignalProblem.bad_header }
+
+  // The tail's first line is the header, or else may have lost its start.
+  whole_lines = tail.cut('\n').1 else ""
+  last = whole_lines.lines().last_where(line => not line.is_empty()) else ""
+  samples = csv.decode<SignalRow>("{header}\n{last}", ',') catch _ {
+    fail SignalProblem.no_last_sample
+  }
+
+  [sample] = samples else fail SignalProblem.no_last_sample
+  sample.time
+}
