@@ -1,32 +1,20 @@
-// The command: reads the options and the compounds, and saves the test bed's files in a folder.
+// The commands. One reads the options and the compounds, and saves the test bed's files in a
+// folder. The other reads a test bed and a table of found peaks, and prints their score.
 import cli
 import file_details
 import io
 import system
+import ./answers { Answers }
+import ./command_line { Options, ScoreOptions }
 import ./compounds { Compound }
-import ./peak { Quantity }
+import ./found { FoundPeak }
 import ./plot
 import ./recording { Recording }
-import ./timing { Positive, Timing }
+import ./millis { Seconds }
+import ./score
+import ./score_report
+import ./timing { Timing }
 import ./truth
-
-// Makes a chromatogram whose true peak areas are known.
-data Options {
-  compounds: cli.File,    // a CSV with the columns name, retention, width, tailing and amount
-  out: cli.File,          // the folder for signal.csv, plot.svg and truth.csv
-  length: Positive,       // the run length, in seconds
-  rate: Positive,         // samples per second
-  drift: Quantity = 1.0,  // how far the baseline may wander from 0, in signal units
-  seed: u64 = 0,          // chooses the baseline's course
-}
-
-Options is cli.Cli {
-  compounds as "COMPOUNDS",
-  out as "-o --out FOLDER",
-  length as "--length SECONDS",
-  rate as "--rate HZ",
-  drift as "--drift LEVEL"
-}
 
 // Each case holds the message for the user.
 type Failure = bad_input(Text) | write_failed(Text)
@@ -34,7 +22,7 @@ type Failure = bad_input(Text) | write_failed(Text)
 // The signal and the truth table that are saved come from the same compounds and the same timing,
 // and those are the ones that the user asked for.
 claim before save(folder, recording, rows) {
-  any cli.read<Options>(_, _, _, _, _) returned options {
+  any command_line.read() returned :make(options) {
     folder == options.out.path()
       and follows_options(recording, options)
       and any read_compounds(path, _) returned listed {
@@ -158,16 +146,62 @@ fn run(options: Options) {
   warn_of_narrow_peaks(rows, timing)
 }
 
+fn read_found(path: Path, name: Str) -> List<FoundPeak> {
+  text = io.read_text(path) catch e { fail Failure.bad_input("{e}") }
+  found.parse(text) catch e { fail Failure.bad_input("{name}: {e}") }
+}
+
+// This holds many of the signal's lines, each of which is three numbers.
+const signal_end_bytes = 4096
+
+fn read_last_time(path: Path) -> Seconds {
+  file = io.open(path)
+  size = file.size()
+  count = min(size, signal_end_bytes)
+  head = file.read_exact(0, count) else fail file.error(:changed)
+  tail = file.read_exact(size - count, count) else fail file.error(:changed)
+  answers.last_time(head.utf8_lossy(), tail.utf8_lossy())
+}
+
+fn read_answers(folder: Path, name: Str) -> Answers {
+  text = io.read_text(truth_path(folder)) catch e { fail Failure.bad_input("{e}") }
+  peaks = answers.true_peaks(text) catch e { fail Failure.bad_input("{name}/truth.csv: {e}") }
+  last_time = read_last_time(signal_path(folder)) catch e {
+    fail Failure.bad_input(match e {
+      io.Error(reason) => "{reason}"
+      answers.SignalProblem(problem) => "{name}/signal.csv: {problem.message}"
+    })
+  }
+
+  Answers { peaks, last_time }
+}
+
+// Returns the exit code.
+fn run_score(options: ScoreOptions) -> u8 {
+  rules = options.rules
+  bed = read_answers(options.folder.path(), options.folder.text())
+  rows = score.rows(bed, read_found(options.found.path(), options.found.text()), rules)
+  io.write_stdout(score_report.to_csv(rows, rules)) catch e { fail Failure.write_failed("{e}") }
+  Log.line("{system.unquoted_line(score_report.summary(rows))}")
+  if score.passes(rows) { 0 } else { 3 }
+}
+
 fn report(exit_code: u8, message: Str) -> u8 {
   io.report(exit_code, "chromatogram: {system.unquoted_line(message)}")
 }
 
 fn main() -> u8 {
   claim save.calls.size <= 1
-  claim if result == 0 { save returned _ }
+  claim if result == 0 { save returned _ or not command_line.read() returned :make(_) }
 
-  options = cli.read<Options>("chromatogram") catch e { return cli.report(e) }
-  run(options) catch failure {
+  command = command_line.read() catch e { return cli.report(e) }
+  {
+    match command {
+      :make(options) => run(options)
+      :score(options) => return run_score(options)
+      :help => Console.print(command_line.help)
+    }
+  } catch failure {
     return match failure {
       :bad_input(message) => report(2, message)
       :write_failed(message) => report(1, message)

@@ -4,7 +4,7 @@ import file_details
 import io
 import sim
 import server/scenarios {
-  CommandResult, check_concurrent, read_file, run_command, set_disk_fault, write_file,
+  CommandResult, check_concurrent, read_file, remove_file, run_command, set_disk_fault, write_file,
 }
 import ./picture { Picture, Spot, tolerance }
 import ./textbook { Mix }
@@ -413,5 +413,323 @@ test "a peak that falls between samples gets a warning" with scenarios {
     }
 
     expect truth_in("bed").size == 2
+  })
+}
+
+test "a command line that's wrong for its command is refused" with scenarios {
+  with_tool(() => {
+    write_odd_bed()
+    write_file("found.csv", "apex_time,area\n")
+    make = "mix.csv -o new --length 5 --rate 1"
+    for (arguments, message) in [
+      ("mix.csv --length 5 --rate 1", "--out is needed"),
+      ("mix.csv -o new --rate 1", "--length is needed"),
+      ("mix.csv -o new --length 5", "--rate is needed"),
+      ("-o new --length 5 --rate 1", "too few arguments for COMPOUNDS: expected 1"),
+      ("{make} mix.csv", "too many arguments for COMPOUNDS: expected 1"),
+      ("{make} --window 2", "unknown option --window"),
+      ("{make} --tolerance 5", "unknown option --tolerance"),
+      ("{make} --against whole", "unknown option --against"),
+      ("--window 2 score bed found.csv", "unknown option --window"),
+      ("score bed", "score takes two arguments, FOLDER and FOUND.csv"),
+      ("score bed found.csv found.csv", "score takes two arguments, FOLDER and FOUND.csv"),
+      ("score bed found.csv -o new", "score doesn't take --out"),
+      ("score bed found.csv --length 5", "score doesn't take --length"),
+      ("score bed found.csv --rate 1", "score doesn't take --rate"),
+      ("score bed found.csv --drift 1", "score doesn't take --drift"),
+      ("score bed found.csv --seed 0", "score doesn't take --seed"),
+      ("score bed found.csv --window -0.0001", "--window: has to be from 0 to 1e6"),
+      ("score bed found.csv --tolerance 1000001", "--tolerance: has to be from 0 to 1e6"),
+      ("score bed found.csv --against all", "--against has to be one of whole, inside"),
+    ] {
+      expect run_command(arguments)
+        == CommandResult { exit_code: 2, stderr: "chromatogram: {message} (see --help)\n" }
+    }
+  })
+}
+
+test "after an option, score is a list of compounds" with scenarios {
+  with_tool(() => {
+    write_file("score", mix)
+    expect run_command("-o bed score --length 5 --rate 1") == CommandResult {}
+    expect truth_in("bed").size == 3
+  })
+}
+
+test "the help gives both commands" with scenarios {
+  with_tool(() => {
+    for arguments in ["--help", "-h", "score --help"] {
+      outcome = run_command(arguments)
+      expect outcome.exit_code == 0
+      expect outcome.stdout.contains("chromatogram [options] COMPOUNDS")
+      expect outcome.stdout.contains("chromatogram score FOLDER FOUND.csv")
+    }
+  })
+}
+
+fn scored(exit_code: Int, summary: Str, rows: Str) -> CommandResult {
+  heading = "id,name,apex_time,found_time,expected_area,found_area,error_percent,verdict"
+  CommandResult { exit_code, stdout: "{heading}\n{rows}", stderr: "{summary}\n" }
+}
+
+test "the coffee's peaks are scored, as split by dropped lines and by a fit" with scenarios {
+  with_tool(() => {
+    write_file(
+      "coffee.csv",
+      """
+        name,retention,width,tailing,amount
+        trigonelline,48,2,1.5,260
+        theobromine,132,3,5,420
+        theophylline,148,3.2,6,300
+        chlorogenic acid,255,4,9,900
+        caffeic acid,272,4,7,210
+        caffeine,390,5,12,1300
+        ferulic acid,556,6,38,1100
+
+        """,
+    )
+    expect run_command("coffee.csv --out bed --length 600 --rate 10 --drift 8 --seed 7")
+      == CommandResult {}
+
+    write_file(
+      "drop.csv",
+      """
+        apex_time,area,start,end
+        49.2,260.0,40,62
+        134.8,377.0,120,143.8
+        150.8,343.0,143.8,190
+        259.3,1110.0,243,330
+        395.5,1300.0,373,480
+        565.5,749.2,536,599.9
+
+        """,
+    )
+    expect run_command("score bed drop.csv") == scored(
+      3,
+      "2 ok, 4 off, 1 merged, 0 missed, 0 extra, 0 absent",
+      """
+        1,trigonelline,49.154826486260575,49.2,260,260,0.00,ok
+        2,theobromine,134.79188368292287,134.8,420,377,-10.24,off
+        3,theophylline,151.15793608833164,150.8,300,343,14.33,off
+        4,chlorogenic acid,259.29978303071226,259.3,900,1110,23.33,off
+        5,caffeic acid,275.81536387552126,,210,,,merged
+        6,caffeine,395.5317351484585,395.5,1300,1300,0.00,ok
+        7,ferulic acid,565.4661723573142,565.5,1100,749.2,-31.89,off
+
+        """,
+    )
+
+    write_file(
+      "fit.csv",
+      """
+        area, peak, apex_time
+        745, g, 565.5
+
+        1299.99, f, 395.5
+        220.5, e, 275.8
+        890, d, 259.3
+        303, c, 151.2
+        417, b, 134.8
+        2.6e2, a, 49.2
+
+        """,
+    )
+    expect run_command("score bed fit.csv --against inside") == scored(
+      0,
+      "7 ok, 0 off, 0 merged, 0 missed, 0 extra, 0 absent",
+      """
+        1,trigonelline,49.154826486260575,49.2,260,260,0.00,ok
+        2,theobromine,134.79188368292287,134.8,420,417,-0.71,ok
+        3,theophylline,151.15793608833164,151.2,300,303,1.00,ok
+        4,chlorogenic acid,259.29978303071226,259.3,900,890,-1.11,ok
+        5,caffeic acid,275.81536387552126,275.8,210,220.5,5.00,ok
+        6,caffeine,395.5317351484585,395.5,1299.9999640988622,1299.99,0.00,ok
+        7,ferulic acid,565.4661723573142,565.5,749.1819633806317,745,-0.56,ok
+
+        """,
+    )
+  })
+}
+
+test "the most pairs are made, and ties go to the earlier peak" with scenarios {
+  with_tool(() => {
+    write_file(
+      "bed/truth.csv",
+      """
+        id,name,apex_time,height,true_area,area_before,area_inside,area_after
+        1,a,10,39.89422804014327,100,0,100,0
+        2,b,12,79.78845608028654,200,0,200,0
+        3,c,30,19.947114020071634,50,0,50,0
+        4,d,40,19.947114020071634,50,0,50,0
+        5,e,60,31.915382432114615,80,0,80,3.9253711417190114e-196
+        6,f,62,31.915382432114615,80,0,80,6.499095575727536e-171
+        7,g,80,398.9422804014327,1000,0,1000,7.619853024160595e-21
+
+        """,
+    )
+    write_file(
+      "bed/signal.csv",
+      """
+        time,signal,baseline
+        0,7.694598630999186e-21,0
+        10,50.69242134278088,0
+        20,1.0104542282492763e-12,0
+        30,19.947114020071634,0
+        40,19.947114020071634,0
+        50,1.0002978216435452e-20,0
+        60,36.23465975316966,0
+        70,4.0418176978461656e-13,0
+        80,398.9422804014327,0
+        90,7.69459862670642e-20,0
+
+        """,
+    )
+    write_file(
+      "found.csv",
+      """
+        apex_time,area
+        80.5,1200
+        13.4,200
+        11.4,100
+        32,47.5
+        42.001,50
+        61,160
+        79.5,1050.1
+        5,-3
+
+        """,
+    )
+    expect run_command("score bed found.csv") == scored(
+      3,
+      "3 ok, 2 off, 0 merged, 2 missed, 3 extra, 0 absent",
+      """
+        1,a,10,11.4,100,100,0.00,ok
+        2,b,12,13.4,200,200,0.00,ok
+        3,c,30,32,50,47.5,-5.00,ok
+        4,d,40,,50,,,missed
+        5,e,60,61,80,160,100.00,off
+        6,f,62,,80,,,missed
+        7,g,80,79.5,1000,1050.1,5.01,off
+        ,,,5,,-3,,extra
+        ,,,42.001,,50,,extra
+        ,,,80.5,,1200,,extra
+
+        """,
+    )
+  })
+}
+
+// Two peaks coincide, one has no area, one is at the last sample, and one is after it.
+fn write_odd_bed() {
+  write_file(
+    "bed/truth.csv",
+    """
+      id,name,apex_time,height,true_area,area_before,area_inside,area_after
+      1,big,20,179.5240261806447,900,0,900,1.012419635825298e-265
+      2,"2,4-D",20,19.947114020071634,100,0,100,1.1249107064725533e-266
+      3,blank,50,0,0,0,0,0
+      4,last,90,7.978845608028654,40,0,20,20
+      5,late,95,13.962979814050145,70,0,0.43467657280433114,69.56532342719566
+
+      """,
+  )
+  write_file(
+    "bed/signal.csv",
+    """
+      time,signal,baseline
+      0,3.84729931335321e-20,0
+      10,0.0007433597573671489,0
+      20,199.47114020071635,0
+      30,0.0007433597573671489,0
+      40,3.84729931335321e-20,0
+      50,2.765354774922208e-47,0
+      60,1.1061419099688832e-48,0
+      70,1.5389197253429271e-21,0
+      80,0.000029734398814807825,0
+      90,8.592336125303552,0
+
+      """,
+  )
+}
+
+test "coinciding peaks are told apart by area, and absent ones don't fail a score" with scenarios {
+  with_tool(() => {
+    write_odd_bed()
+    write_file("found.csv", "apex_time,area\n90,40\n20.0004,100.004\n20,899.99\n")
+    expect run_command("score bed found.csv --window 0 --tolerance 0") == scored(
+      0,
+      "3 ok, 0 off, 0 merged, 0 missed, 0 extra, 2 absent",
+      """
+        1,big,20,20,900,899.99,0.00,ok
+        2,"2,4-D",20,20.0004,100,100.004,0.00,ok
+        3,blank,50,,0,,,absent
+        4,last,90,90,40,40,0.00,ok
+        5,late,95,,70,,,absent
+
+        """,
+    )
+  })
+}
+
+test "a peak within a found one's span is merged, unless it's absent" with scenarios {
+  with_tool(() => {
+    write_odd_bed()
+    write_file("found.csv", "start,end,apex_time,area\n20,28,23,1000\n45,55,50,12\n")
+    expect run_command("score bed found.csv") == scored(
+      3,
+      "0 ok, 0 off, 2 merged, 1 missed, 2 extra, 2 absent",
+      """
+        1,big,20,,900,,,merged
+        2,"2,4-D",20,,100,,,merged
+        3,blank,50,,0,,,absent
+        4,last,90,,40,,,missed
+        5,late,95,,70,,,absent
+        ,,,23,,1000,,extra
+        ,,,50,,12,,extra
+
+        """,
+    )
+  })
+}
+
+test "a score's bad or missing file is named, and nothing is printed" with scenarios {
+  (path, text, message) = each(
+    ("found.csv", some("apex_time,area\n20,100\n90,NaN\n"), "found.csv: area: has to be from"),
+    ("found.csv", none, "\"found.csv\": no such file"),
+    ("bed/truth.csv", none, "\"bed/truth.csv\": no such file"),
+    ("bed/truth.csv", "id,name,apex_time\n", "bed/truth.csv: true_area: "),
+    ("bed/signal.csv", none, "\"bed/signal.csv\": no such file"),
+    ("bed/signal.csv", "", "bed/signal.csv: the header isn't"),
+    ("bed/signal.csv", "time,signal,baseline\n", "bed/signal.csv: it doesn't end with a sample"),
+  )
+  with_tool(() => {
+    write_odd_bed()
+    write_file("found.csv", "apex_time,area\n")
+    if text is some(contents) { write_file(path, contents) } else { remove_file(path) }
+    outcome = run_command("score bed found.csv")
+    expect outcome.exit_code == 2 and outcome.stdout == ""
+    expect outcome.stderr.starts_with("chromatogram: {message}")
+  })
+}
+
+test "any test bed passes with its own peaks, and no file changes" (setup: Setup, is_inside: Bool)
+    with scenarios {
+  with_tool(() => {
+    setup.run()
+    last_time = F64(setup.length) - 1.0 / F64(setup.rate)
+    var perfect = "apex_time,area\n", count = 0
+    for row in reverse truth_in("bed") {
+      area = if is_inside { row.area_inside } else { row.true_area }
+      if area == 0.0 or row.apex_time.round_to(3) > last_time.round_to(3) { continue }
+      perfect.add("{row.apex_time},{area}\n")
+      count += 1
+    }
+
+    write_file("found.csv", perfect)
+    earlier = (files_in("bed"), io.list_names("bed"))
+    against = if is_inside { "inside" } else { "whole" }
+    outcome = run_command("score --against {against} bed found.csv")
+    expect outcome.exit_code == 0 and outcome.stdout.count(",0.00,ok\n") == count
+    expect (files_in("bed"), io.list_names("bed")) == earlier and text_of("found.csv") == perfect
   })
 }
