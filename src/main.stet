@@ -33,7 +33,7 @@ claim before save(folder, recording, rows) {
   }
 }
 
-claim never uses files except [files.read, save]
+claim never uses files except [files.read, io.Folder.lock, save]
 
 spec fn follows_options(recording: Recording, options: Options) -> Bool {
   recording.timing.length == options.length
@@ -163,7 +163,14 @@ fn read_last_time(path: Path) -> Seconds {
   answers.last_time(head.utf8_lossy(), tail.utf8_lossy())
 }
 
+// Waits for any run that's saving there, so that the truth table and the signal belong together.
+fn lock_to_read(folder: Path) -> io.Lock { io.Folder.open_to_read(folder).lock(shared: true) }
+
 fn read_answers(folder: Path, name: Str) -> Answers {
+  _lock = lock_to_read(folder) catch e {
+    fail Failure.bad_input("can't read {name}/truth.csv: {e}")
+  }
+
   text = io.read_text(truth_path(folder)) catch e { fail Failure.bad_input("{e}") }
   peaks = answers.true_peaks(text) catch e { fail Failure.bad_input("{name}/truth.csv: {e}") }
   last_time = read_last_time(signal_path(folder)) catch e {

@@ -733,3 +733,30 @@ test "any test bed passes with its own peaks, and no file changes" (setup: Setup
     expect (files_in("bed"), io.list_names("bed")) == earlier and text_of("found.csv") == perfect
   })
 }
+
+test "a score never mixes two runs' files" with scenarios {
+  with_tool(() => {
+    // The earlier run's peaks would all be absent, if judged by the later run's last sample.
+    expect run_command("mix.csv -o bed --length 60 --rate 1") == CommandResult {}
+    write_file("other.csv", "{header}other,1,1,0,5\n")
+    write_file("found.csv", "apex_time,area\n")
+    (scoring, making) = ("score bed found.csv", "other.csv -o bed --length 3 --rate 1")
+    if each(true, false) {
+      check_concurrent(scoring, making)
+    } else {
+      check_concurrent(making, scoring)
+    }
+  })
+}
+
+test "a missing test bed is refused, and isn't made" with scenarios {
+  with_tool(() => {
+    write_file("found.csv", "apex_time,area\n")
+    expect run_command("score bed found.csv") == CommandResult {
+      exit_code: 2,
+      stderr: "chromatogram: can't read bed/truth.csv: \"bed\": no such file or folder\n",
+    }
+
+    expect not io.exists("bed")
+  })
+}
