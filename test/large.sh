@@ -39,3 +39,9 @@ awk -F, '
 
 # The plot doesn't grow with the number of samples.
 [ "$(wc -c < bed/plot.svg)" -lt 500000 ]
+
+# A score finds the last of those samples, so just the peaks after it are absent.
+awk -F, 'NR == 1 { print "apex_time,area" } NR > 1 && $3 <= 1999.998 { print $3 "," $7 }' \
+  bed/truth.csv > found.csv
+"$PROGRAM" score bed found.csv --against inside > report 2> counts
+[ "$(cat counts)" = '98 ok, 0 off, 0 merged, 0 missed, 0 extra, 2 absent' ]
