@@ -65,6 +65,11 @@ pub const help = """
   """
 
 pub fn read() -> Command {
+  claim if succeeds and result is not :help {
+    any cli.read<Given>(_, _, _, _, _) returned given { given.asks_for(result) }
+      and any Env.args() returned words { (result is :score(_)) == (words.first() == "score") }
+  }
+
   given = cli.read<Given>(
     "chromatogram",
     prints_help: false,
@@ -73,6 +78,23 @@ pub fn read() -> Command {
   }
 
   if Env.args().first() == "score" { :score(given.to_score()) } else { :make(given.to_make()) }
+}
+
+// Each option is the one that was given, or else its default.
+spec fn Given.asks_for(self, command: Command) -> Bool {
+  match command {
+    :make(options) => identical(@first, some(options.compounds))
+      and identical(@out, some(options.out))
+      and @length == options.length
+      and @rate == options.rate
+      and identical(options.drift, @drift else 1.0)
+      and options.seed == (@seed else 0)
+    :score(options) => identical(@rest, [options.folder, options.found])
+      and identical(options.rules.window, @window else 2.0)
+      and identical(options.rules.tolerance, @tolerance else 5.0)
+      and options.rules.against == (@against else :whole)
+    :help => false
+  }
 }
 
 fn Given.to_make(self) -> Options {

@@ -185,6 +185,22 @@ fn read_answers(folder: Path, name: Str) -> Answers {
 
 // Returns the exit code.
 fn run_score(options: ScoreOptions) -> u8 {
+  claim never uses files except [files.read, io.Folder.lock]
+  claim if fails :bad_input(_) { io.write_stdout never called }
+
+  // It prints the score of what it read, and passes only if every row does.
+  claim if succeeds {
+    any read_answers(folder, _) returned bed {
+      any read_found(path, _) returned peaks {
+        folder == options.folder.path()
+          and path == options.found.path()
+          and io.printed()
+            == score_report.to_csv(score.rows(bed, peaks, options.rules), options.rules).bytes
+          and result == if score.passes(score.rows(bed, peaks, options.rules)) { 0 } else { 3 }
+      }
+    }
+  }
+
   rules = options.rules
   bed = read_answers(options.folder.path(), options.folder.text())
   rows = score.rows(bed, read_found(options.found.path(), options.found.text()), rules)

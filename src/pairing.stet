@@ -29,9 +29,18 @@ data Plan { first: Int, choices: List<Choice> }
 // differing pair has the earlier true peak, or else the earlier found peak.
 pub fn partners(true_times: [Millis], found_times: [Millis], window: Millis) -> List<Int?> {
   require true_times.is_sorted(), found_times.is_sorted(), window >= 0
+  claim result.size == true_times.size and is_increasing(result)
+  claim every i, partner in result {
+    if partner is some(j) { is_near(true_times[i], found_times, j, window) }
+  }
 
   var chosen = List<Int?>(), free = 0
-  for plan in plans(true_times, found_times, window) {
+  for i, plan in plans(true_times, found_times, window) {
+    invariant chosen.size == i and is_increasing(chosen)
+    invariant every k, earlier in chosen {
+      if earlier is some(j) { j < free and is_near(true_times[k], found_times, j, window) }
+    }
+
     partner = plan.partner(free)
     if partner is some(taken) { free = taken + 1 }
     chosen.push(partner)
@@ -40,7 +49,27 @@ pub fn partners(true_times: [Millis], found_times: [Millis], window: Millis) -> 
   chosen
 }
 
+// A later true peak always gets a later found peak, so no found peak is in two pairs.
+pub spec fn is_increasing(chosen: [Int?]) -> Bool {
+  every later in 0..chosen.size {
+    every earlier in 0..later {
+      if chosen[earlier] is some(a) and chosen[later] is some(b) { a < b }
+    }
+  }
+}
+
+// There's a found peak at this position, and it's within the window of this time.
+pub spec fn is_near(time: Millis, found_times: [Millis], at: Int, window: Millis) -> Bool {
+  0 <= at < found_times.size and -window <= found_times[at] - time <= window
+}
+
+spec fn Plan.is_within(self, time: Millis, found_times: [Millis], window: Millis) -> Bool {
+  every at in @first..@first + @choices.size { is_near(time, found_times, at, window) }
+}
+
 fn Plan.partner(self, free: Int) -> Int? {
+  claim if result is some(at) { free <= at and @first <= at < @first + @choices.size }
+
   for at in max(free - @first, 0)..@choices.size {
     match @choices[at] {
       :pair => return @first + at
@@ -53,9 +82,16 @@ fn Plan.partner(self, free: Int) -> Int? {
 }
 
 fn plans(true_times: [Millis], found_times: [Millis], window: Millis) -> List<Plan> {
+  require found_times.is_sorted()
+  claim result.size == true_times.size
+  claim every i, plan in result { plan.is_within(true_times[i], found_times, window) }
+
   var planned = List.filled(true_times.size, Plan { first: 0, choices: [] })
   var outlook = Outlook { first: found_times.size, merits: [Merit {}] }
   for i, time in reverse true_times {
+    invariant planned.size == true_times.size
+    invariant every k, plan in planned { plan.is_within(true_times[k], found_times, window) }
+
     (planned[i], outlook) = plan_for(time, found_times, window, outlook)
   }
 
@@ -69,6 +105,9 @@ fn plan_for(
   window: Millis,
   later: Outlook,
 ) -> (Plan, Outlook) {
+  proved require found_times.is_sorted()
+  claim result.0.is_within(time, found_times, window)
+
   first = found_times.partition_point(found => found < time - window)
   near = found_times[first..found_times.partition_point(found => found <= time + window)]
   var choices = List.filled(near.size, Choice.stay_unpaired)

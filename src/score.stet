@@ -43,17 +43,59 @@ pub fn error_text(expected: Quantity, found: Number) -> Text {
 
 // Returns a row for each true peak, in order of id, and then one for each extra.
 pub fn rows(bed: Answers, found: [FoundPeak], rules: Rules) -> List<Row> uses nothing {
+  claim lists_once(result, bed.peaks, found)
+  claim every row in result { is_judged(row, rules) }
+  claim every row in result { is_absent_if_due(row, bed.last_time, rules) }
+
   absent = bed.peaks.filter(peak => is_absent(peak, bed.last_time, rules))
   present = bed.peaks.filter(peak => not is_absent(peak, bed.last_time, rules))
-  listed = paired_rows(
-    present.sorted_by(peak => (millis.nearest(peak.apex_time), rules.expected_area(peak), peak.id)),
-    found.sorted_by(peak => (millis.nearest(peak.apex_time), peak.area, peak.apex_time)),
-    rules,
+  proof permutation_partition(
+    bed.peaks,
+    peak => not is_absent(peak, bed.last_time, rules),
+    peak => is_absent(peak, bed.last_time, rules),
   )
 
-  // The sort is stable, so the extras keep their order.
-  all = listed + absent.map(peak => Row { truth: peak, found: none, verdict: :absent })
-  all.sorted_by(row => (row.truth is none, row.truth?.id else 0))
+  (judged, left_out) = (present_rows(present, found, rules), absent_rows(absent))
+  prove every row in judged { is_absent_if_due(row, bed.last_time, rules) }
+  prove every row in left_out { is_absent_if_due(row, bed.last_time, rules) }
+  prove every row in judged + left_out { is_absent_if_due(row, bed.last_time, rules) }
+  in_id_order(judged + left_out)
+}
+
+// Every true peak and every found peak is in exactly one row.
+spec fn lists_once(listed: [Row], truths: [TruePeak], found: [FoundPeak]) -> Bool {
+  (every peak: TruePeak { rows_of_truth(listed, peak) == truths.count_of(peak) })
+    and (every peak: FoundPeak { rows_of_found(listed, peak) == found.count_of(peak) })
+}
+
+spec fn rows_of_truth(listed: [Row], peak: TruePeak) -> Int {
+  listed.count(row => identical(row.truth, some(peak)))
+}
+
+spec fn rows_of_found(listed: [Row], peak: FoundPeak) -> Int {
+  listed.count(row => identical(row.found, some(peak)))
+}
+
+spec fn is_among(peak: TruePeak, truths: [TruePeak]) -> Bool {
+  any listed in truths { identical(listed, peak) }
+}
+
+spec fn is_absent_if_due(row: Row, last_time: Seconds, rules: Rules) -> Bool {
+  if row.truth is some(peak) {
+    (row.verdict == :absent) == is_absent(peak, last_time, rules)
+  }
+}
+
+// The verdict suits the peaks that the row has, and a pair is within the window.
+spec fn is_judged(row: Row, rules: Rules) -> Bool {
+  match (row.truth, row.found) {
+    (some(truth), some(partner)) => row.verdict is :ok | :off
+      and (millis.nearest(truth.apex_time) - millis.nearest(partner.apex_time)).abs()
+        <= millis.nearest(rules.window)
+    (some(_), none) => row.verdict is :merged | :missed | :absent
+    (none, some(_)) => row.verdict is :extra
+    (none, none) => false
+  }
 }
 
 pub fn passes(rows: [Row]) -> Bool { rows.all(row => row.verdict is :ok | :absent) }
@@ -62,8 +104,46 @@ fn is_absent(peak: TruePeak, last_time: Seconds, rules: Rules) -> Bool {
   rules.expected_area(peak) == 0.0 or millis.nearest(peak.apex_time) > millis.nearest(last_time)
 }
 
+// The sort is stable, so the extras keep their order.
+fn in_id_order(listed: [Row]) -> List<Row> {
+  claim is_permutation(result, listed)
+  claim every peak: TruePeak { rows_of_truth(result, peak) == rows_of_truth(listed, peak) }
+  claim every peak: FoundPeak { rows_of_found(result, peak) == rows_of_found(listed, peak) }
+
+  listed.sorted_by(row => (row.truth is none, row.truth?.id else 0))
+}
+
+fn absent_rows(truths: [TruePeak]) -> List<Row> {
+  claim lists_once(result, truths, [])
+  claim every row in result {
+    row.truth is some(peak)
+      and is_among(peak, truths)
+      and row.found is none
+      and row.verdict == :absent
+  }
+
+  truths.map(peak => Row { truth: peak, found: none, verdict: :absent })
+}
+
+fn present_rows(truths: [TruePeak], found: [FoundPeak], rules: Rules) -> List<Row> {
+  claim lists_once(result, truths, found)
+  claim every row in result { is_judged(row, rules) and row.verdict != :absent }
+  claim every row in result {
+    if row.truth is some(peak) { is_among(peak, truths) }
+  }
+
+  paired_rows(
+    truths.sorted_by(peak => (millis.nearest(peak.apex_time), rules.expected_area(peak), peak.id)),
+    found.sorted_by(peak => (millis.nearest(peak.apex_time), peak.area, peak.apex_time)),
+    rules,
+  )
+}
+
 // Both lists are in order of time.
 fn paired_rows(truths: [TruePeak], found: [FoundPeak], rules: Rules) -> List<Row> {
+  claim lists_once(result, truths, found)
+  claim every row in result { is_judged(row, rules) and row.verdict != :absent }
+
   partners = pairing.partners(
     truths.map(peak => millis.nearest(peak.apex_time)),
     found.map(peak => millis.nearest(peak.apex_time)),
@@ -72,6 +152,14 @@ fn paired_rows(truths: [TruePeak], found: [FoundPeak], rules: Rules) -> List<Row
 
   var listed = List<Row>(), free = 0
   for i, peak in truths {
+    invariant 0 <= free <= found.size
+    invariant every k in i..truths.size {
+      if partners[k] is some(j) { free <= j }
+    }
+
+    invariant lists_once(listed, truths[..i], found[..free])
+    invariant every row in listed { is_judged(row, rules) and row.verdict != :absent }
+
     if partners[i] is some(partner) {
       listed += extra_rows(found[free..partner])
       listed.push(pair_row(peak, found[partner], rules))
@@ -97,5 +185,10 @@ fn unpaired_row(truth: TruePeak, found: [FoundPeak]) -> Row {
 }
 
 fn extra_rows(found: [FoundPeak]) -> List<Row> {
+  claim lists_once(result, [], found)
+  claim every row in result {
+    row.truth is none and row.found is not none and row.verdict == :extra
+  }
+
   found.map(peak => Row { truth: none, found: peak, verdict: :extra })
 }
