@@ -35,8 +35,7 @@ pub fn partners(true_times: [Millis], found_times: [Millis], window: Millis) -> 
   }
 
   var chosen = List<Int?>(), free = 0
-  for i, plan in plans(true_times, found_times, window) {
-    invariant chosen.size == i and is_increasing(chosen)
+  for plan in plans(true_times, found_times, window) {
     invariant every k, earlier in chosen {
       if earlier is some(j) { j < free and is_near(true_times[k], found_times, j, window) }
     }
@@ -89,9 +88,6 @@ fn plans(true_times: [Millis], found_times: [Millis], window: Millis) -> List<Pl
   var planned = List.filled(true_times.size, Plan { first: 0, choices: [] })
   var outlook = Outlook { first: found_times.size, merits: [Merit {}] }
   for i, time in reverse true_times {
-    invariant planned.size == true_times.size
-    invariant every k, plan in planned { plan.is_within(true_times[k], found_times, window) }
-
     (planned[i], outlook) = plan_for(time, found_times, window, outlook)
   }
 

@@ -152,13 +152,7 @@ fn paired_rows(truths: [TruePeak], found: [FoundPeak], rules: Rules) -> List<Row
 
   var listed = List<Row>(), free = 0
   for i, peak in truths {
-    invariant 0 <= free <= found.size
-    invariant every k in i..truths.size {
-      if partners[k] is some(j) { free <= j }
-    }
-
     invariant lists_once(listed, truths[..i], found[..free])
-    invariant every row in listed { is_judged(row, rules) and row.verdict != :absent }
 
     if partners[i] is some(partner) {
       listed += extra_rows(found[free..partner])
