@@ -42,7 +42,7 @@
 - All times, and the window, are rounded to the nearest millisecond before they're compared, even a start with its own end. A time is rounded as the report would write it, and a half goes away from 0, so 1.0005 is 1.001.
 - True peaks are ordered by rounded apex time, then expected area, then id. Found peaks are ordered by rounded apex time, then area, then unrounded time, and the extras are listed in that order.
 - If pairings tie on the count of pairs and the total of time differences, the one whose first differing pair has the earlier true peak is taken, or else the earlier found peak.
-- Two tables of 2,000 peaks score within ten seconds, however crowded.
+- Two tables of 2,000 peaks score within ten seconds, however crowded. Time and memory grow with the number of possible pairs: two tables of 30,000, all within one window, take about 10 s and 1 GB.
 - An error is worked out in floats and then rounded to two decimals, with a half going away from 0. It's never `-0.00`, and is `inf` or `-inf` if it's too large to compute. It's the printed error that's compared with the tolerance.
 - The report's names, times and areas are written as in the truth table, unrounded. Cells that don't apply are empty.
 - Only the header and the last sample of signal.csv are read, so damage between them isn't noticed.

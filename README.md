@@ -1,6 +1,6 @@
 # Synthetic chromatogram test beds
 
-Makes chromatograms whose correct peak areas are known, for testing baseline correction and the splitting of overlapped peaks. Tailing peaks sit on a slowly drifting baseline, and each true area includes the tail that runs past the end of the recording.
+Makes chromatograms whose correct peak areas are known, for testing baseline correction and the splitting of overlapped peaks. Tailing peaks sit on a slowly drifting baseline, and each true area includes the tail that runs past the end of the recording. It can then [score](#scoring) the peaks that your software finds.
 
     stet build
     tmp/main examples/coffee.csv --out tmp/bed --length 600 --rate 10 --drift 8 --seed 7
@@ -26,6 +26,36 @@ Each peak is an exponentially modified Gaussian. `retention` is the Gaussian's c
 - **truth.csv** has `id`, `name`, `apex_time`, `height` and `true_area`. The apex and the height are those of the peak by itself, above the baseline. `area_before`, `area_inside` and `area_after` divide the true area at the first and last samples.
 - **plot.svg** shows the signal, the baseline, each peak shaded and numbered with its id, and the start of any tail past the end.
 
+## Scoring
+    tmp/main score tmp/bed examples/coffee_found.csv
+
+The first argument after `score` is a test bed's folder. The second is a CSV of the peaks that your software found, with the columns `apex_time` and `area`, and maybe both `start` and `end`.
+
+| Option | Meaning |
+|-|-|
+| `--window` | How far apart a true apex and a found one may be, in seconds. It's 2 by default. |
+| `--tolerance` | How far a found area may be from the expected one, in percent. It's 5 by default. |
+| `--against` | `whole`, the default, expects the true area. `inside` expects the area inside the recording. |
+
+Peaks are paired by apex time, to the millisecond. No peak is in two pairs, and a later true peak always gets a later found peak. The pairing with the most pairs is taken, and then the one with the least total of time differences. **Time alone can confuse peaks that nearly coincide:** if your software puts two of them in the other order, or misses one, an area may be compared with its neighbor's.
+
+The report is CSV, on standard output. Each true peak has a row, in id order, and the extras follow.
+
+    id,name,apex_time,found_time,expected_area,found_area,error_percent,verdict
+    1,trigonelline,49.154826486260575,49.2,260,260,0.00,ok
+    2,theobromine,134.79188368292287,134.8,420,377,-10.24,off
+
+| Verdict | Meaning |
+|-|-|
+| `ok` | A pair whose error, 100 × (found − expected) ÷ expected to two decimals, is within the tolerance. |
+| `off` | Any other pair. |
+| `merged` | An unpaired true peak whose apex is from some found peak's start to its end, inclusive. |
+| `missed` | Any other unpaired true peak that isn't absent. |
+| `extra` | An unpaired found peak. |
+| `absent` | A true peak whose expected area is 0, or whose apex is after the last sample. It's never paired. |
+
+Standard error gets the count of each verdict. It exits with 0 if every row is ok or absent, and with 3 if not. It exits with 2 for a bad option, test bed or table of found peaks, and with 1 if it can't write the report.
+
 ## What's proved, and what's tested
 Proved, about the values before they're written as text:
 - The signal, the plot and the truth table are made from one list of compounds, which is read from the file that you name, and from the length, rate, drift and seed that you give.
@@ -37,9 +67,15 @@ Proved, about the values before they're written as text:
 
 Proved, about saving:
 - An earlier truth.csv is removed before anything is saved, and nothing else is removed. The new one is saved only after the signal and the plot are on the disk.
-- A run that exits with 0 has saved all three files, unless it only printed the help.
+- A run that exits with 0 has saved all three files, unless it only printed the help or a score.
 
-The compiler also checks that the code which makes the three files' contents uses no clock, random source or other outside state, and that only one function writes files.
+Proved, about a score's rows before they're written as text:
+- Every true peak and every found peak that was read is in exactly one row.
+- No pair's rounded times are further apart than the rounded window, and no absent peak is paired.
+- The report is made with the options that you give, and is printed only after all of the input has been accepted.
+- Scoring changes no file. It only reads, and locks the folder while it does.
+
+The compiler also checks that the code which makes the three files' contents and the report uses no clock, random source or other outside state, and that only one function writes files.
 
 The proofs stop at the formulas and at the text. They show which peak and which options each number comes from, and not that the formula for it is right. Nor do they show that a valid run succeeds. These are only tested:
 - That the peak's curve has the right shape and really has that area, and that the apex, the height and each of the three parts are right. They're compared with numerical integration, and both CSV files are compared with a textbook model on generated runs.
@@ -49,5 +85,9 @@ The proofs stop at the formulas and at the text. They show which peak and which 
 - That the same options give the same bytes. All three files of one run are pinned by checksum.
 - That after a failed write, or two runs at once, a truth.csv is only ever beside its own signal and plot. This needs the folder's lock, as well as the order that's proved above.
 - That the list of compounds is never overwritten, and that no file is replaced through a link.
+- That a score's pairing is the best one, with ties broken by the rules. It's compared with a list of every possible pairing, for up to 7 peaks on each side.
+- The rest of a score: reading its three files, rounding times, the errors, the verdicts, the order and text of the rows, and the exit codes. Reports are compared with a plain model on generated tables.
+- That an exact table of the peaks passes with every error 0.00, and that the order of the found rows doesn't change the report.
+- That a score never mixes two runs' files, and that 2,000 crowded peaks score within ten seconds.
 
-Checked at run time: that the options and the compounds are in range, and that a peak's apex, height and shares of area are never negative or NaN. The first is refused as bad input. The second would be a bug, and stops the run before anything is saved.
+Checked at run time: that the options, the compounds and a score's input are in range, and that a peak's apex, height and shares of area are never negative or NaN. The first is refused as bad input. The second would be a bug, and stops the run before anything is saved.
