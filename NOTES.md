@@ -1,7 +1,7 @@
 # Notes
 
 ## Open questions about the spec
-- **May a found peak leave its start and end blank, when the table has those columns?** It's refused as a bad number, like a blank number in a list of compounds.
+None.
 
 ## Rules that must always hold
 1. A true area is the area of the whole peak, including the tail past the last sample. It's never less than the area inside the recording.
@@ -13,6 +13,8 @@
 7. In a score, every true peak and every found peak is in exactly one row, and no pair is further apart than the window.
 8. A table of exactly the peaks that aren't absent, with their apex times and expected areas, passes with every error 0.00.
 9. Scoring changes no file, and the order of the found rows never changes the report.
+10. For the same compounds and other options, signal.csv and truth.csv have the same bytes with `--no-plot` as without it.
+11. A run with `--no-plot` never draws a plot.
 
 ## Other rules
 ### Making a test bed
@@ -32,6 +34,7 @@
 - The three parts of an area are right to about 1e-15 of the whole, so a part that is smaller than that may be written as 0.
 - A run that fails or is interrupted while it writes may leave the folder with no truth.csv, and so lose the earlier one. A run whose output would replace its own list of compounds is refused.
 - If signal.csv, plot.svg or truth.csv is a symbolic link, the run changes nothing and exits with 1. The folder itself may be a link.
+- A run with `--no-plot` removes any plot.svg in its folder, to keep rule 6. If it can't, it exits with 1 and leaves no truth.csv. So it's refused too if plot.svg is a link, or is its list of compounds.
 - The plot goes on for 15% past the run length if any peak has more than 0.05% of its area after the last sample. A peak whose apex is then out of view has no mark, but is in the legend.
 - A peak's number is above its apex, or along the top of the plot if there's no room there. Numbers overlap only once the top is full too, which takes more than 25 peaks. One may cover the tip of a crowded peak. Placing them takes under a second for 1,000 compounds, and over a minute for 30,000.
 - The legend rounds to four significant digits, with an exponent where a number wouldn't fit. "Past the end" is the share of the true area after the last sample, or a dash if that's 0.05% or less.
@@ -39,6 +42,7 @@
 ### Scoring
 - Only a first argument of `score` means this command. A list of compounds with that name can be given as `./score`, or after an option.
 - The found table's layout is as free as a list of compounds', and one that repeats any of its four columns is refused. Its numbers are from -1e30 to 1e30, and it may have no rows. The window and the tolerance are from 0 to 1e6.
+- Where the found table has the columns `start` and `end`, a blank one is refused as a bad number.
 - All times, and the window, are rounded to the nearest millisecond before they're compared, even a start with its own end. A time is rounded as the report would write it, and a half goes away from 0, so 1.0005 is 1.001.
 - True peaks are ordered by rounded apex time, then expected area, then id. Found peaks are ordered by rounded apex time, then area, then unrounded time, and the extras are listed in that order.
 - If pairings tie on the count of pairs and the total of time differences, the one whose first differing pair has the earlier true peak is taken, or else the earlier found peak.

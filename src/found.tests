@@ -33,6 +33,7 @@ test "a bad row is refused, with its line" {
     ("1,1,1,2e30", "end: has to be from -1e30 to 1e30"),
     ("1,,1,1", "area: is empty, but must be a number"),
     ("1,1,,", "start: is empty, but must be a number"),
+    ("1,1,1,", "end: is empty, but must be a number"),
     ("1,1,1.001,1", "the start is after the end"),
   )
   expect problem_with("apex_time,area,start,end\n1,1,1,1\n{row}\n") == "{problem}, on line 3"
