@@ -11,6 +11,7 @@ pub data Options {
   rate: Positive,
   drift: Quantity,
   seed: u64,
+  has_plot: Bool,
 }
 
 pub data ScoreOptions { folder: cli.File, found: cli.File, rules: Rules }
@@ -27,6 +28,7 @@ pub data Given {
   rate: Positive?,
   drift: Quantity?,
   seed: u64?,
+  no_plot: Bool,
   window: Allowance?,
   tolerance: Allowance?,
   against: Against?,
@@ -53,6 +55,7 @@ pub const help = """
     --rate HZ         samples per second (required)
     --drift LEVEL     how far the baseline may wander from 0, in signal units (1 by default)
     --seed N          chooses the baseline's course (0 by default)
+    --no-plot         don't draw the plot, and remove any earlier plot.svg from the folder
     -h, --help
 
   usage: chromatogram score FOLDER FOUND.csv [options]
@@ -89,6 +92,7 @@ spec fn Given.asks_for(self, command: Command) -> Bool {
       and @rate == options.rate
       and identical(options.drift, @drift else 1.0)
       and options.seed == (@seed else 0)
+      and options.has_plot != @no_plot
     :score(options) => identical(@rest, [options.folder, options.found])
       and identical(options.rules.window, @window else 2.0)
       and identical(options.rules.tolerance, @tolerance else 5.0)
@@ -106,7 +110,15 @@ fn Given.to_make(self) -> Options {
   length = @length else fail invalid("--length is needed")
   rate = @rate else fail invalid("--rate is needed")
   compounds = @first else fail invalid("too few arguments for COMPOUNDS: expected 1")
-  Options { compounds, out, length, rate, drift: @drift else 1.0, seed: @seed else 0 }
+  Options {
+    compounds,
+    out,
+    length,
+    rate,
+    drift: @drift else 1.0,
+    seed: @seed else 0,
+    has_plot: not @no_plot,
+  }
 }
 
 fn Given.to_score(self) -> ScoreOptions {
@@ -115,6 +127,7 @@ fn Given.to_score(self) -> ScoreOptions {
   if @rate is not none { fail invalid("score doesn't take --rate") }
   if @drift is not none { fail invalid("score doesn't take --drift") }
   if @seed is not none { fail invalid("score doesn't take --seed") }
+  if @no_plot { fail invalid("score doesn't take --no-plot") }
   [folder, found] = @rest else fail invalid("score takes two arguments, FOLDER and FOUND.csv")
   rules = Rules {
     window: @window else 2.0,

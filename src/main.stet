@@ -21,9 +21,10 @@ type Failure = bad_input(Text) | write_failed(Text)
 
 // The signal and the truth table that are saved come from the same compounds and the same timing,
 // and those are the ones that the user asked for.
-claim before save(folder, recording, rows) {
+claim before save(folder, recording, rows, has_plot) {
   any command_line.read() returned :make(options) {
     folder == options.out.path()
+      and has_plot == options.has_plot
       and follows_options(recording, options)
       and any read_compounds(path, _) returned listed {
         path == options.compounds.path()
@@ -63,7 +64,7 @@ fn output_paths(folder: Path) -> List<Path> {
 
 // The truth table is removed first and saved last, under a lock. So if it's there, the other files
 // belong to it, even after a crash or two runs at once.
-fn save(folder: Path, recording: Recording, rows: [truth.Row]) {
+fn save(folder: Path, recording: Recording, rows: [truth.Row], has_plot: Bool) {
   // Each file is made from this recording and these rows.
   claim before io.save_with(path, _, _) { path == signal_path(folder) }
   claim before Recording.write_csv(written, _) { identical(written, recording) }
@@ -81,19 +82,30 @@ fn save(folder: Path, recording: Recording, rows: [truth.Row]) {
   claim before io.save_with(_, _, _) { io.remove(truth_path(folder), durable: true) returned _ }
   claim before io.save(_, _, _) { io.save_with(signal_path(folder), durable: true) returned _ }
   claim before io.save(path, _, _) {
-    path == plot_path(folder) or io.save(plot_path(folder), durable: true) returned _
+    if has_plot {
+      path == plot_path(folder) or io.save(plot_path(folder), durable: true) returned _
+    } else {
+      path == truth_path(folder) and io.remove(plot_path(folder), durable: true) returned _
+    }
   }
 
-  // Nothing is removed but the earlier run's truth table.
-  claim before io.remove(path, _) { path == truth_path(folder) and io.save_with never called }
+  // Nothing is removed but the earlier run's truth table, and then its plot if there's no new one.
+  claim before io.remove(path, _) {
+    io.save_with never called
+      and (path == truth_path(folder)
+        or (not has_plot
+          and path == plot_path(folder)
+          and io.remove(truth_path(folder), durable: true) returned _))
+  }
 
   claim never uses files except [io.make_folders, io.lock, io.remove, io.save, io.save_with]
 
   io.make_folders(folder)
   _lock = io.lock("{folder}/")
   io.remove(truth_path(folder))
+  if not has_plot { io.remove(plot_path(folder)) }
   io.save_with(signal_path(folder), add => recording.write_csv(add))
-  io.save(plot_path(folder), plot.svg(recording, rows))
+  if has_plot { io.save(plot_path(folder), plot.svg(recording, rows)) }
   io.save(truth_path(folder), truth.to_csv(rows))
 }
 
@@ -138,7 +150,7 @@ fn run(options: Options) {
       fail Failure.bad_input("the output would overwrite {options.compounds.text()}")
     }
 
-    save(options.out.path(), recording, rows)
+    save(options.out.path(), recording, rows, options.has_plot)
   } catch io.Error(e) {
     fail Failure.write_failed("{e}")
   }

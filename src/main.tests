@@ -95,10 +95,10 @@ type Rate = Int where 1 <= it <= 5
 data Setup { mix: Mix, length: Length, rate: Rate, drift: u8, seed: u64 }
 
 // Writes the files in bed/.
-fn Setup.run(self) {
+fn Setup.run(self, flags: Str = "") {
   write_file("listed.csv", textbook.to_csv(@mix))
   options = "--length {@length} --rate {@rate} --drift {@drift} --seed {@seed}"
-  expect run_command("listed.csv -o bed {options}").exit_code == 0
+  expect run_command("listed.csv -o bed {options}{flags}").exit_code == 0
 }
 
 test "every sample is the baseline plus the textbook's peaks" (setup: Setup) with scenarios {
@@ -250,6 +250,40 @@ test "the same options give the same bytes, and a seed doesn't change the truth"
     expect files_in("a") == files_in("b")
     expect text_of("a/truth.csv") == text_of("c/truth.csv")
     expect text_of("a/signal.csv") != text_of("c/signal.csv")
+  })
+}
+
+test "--no-plot writes the same signal and truth table, and no plot" (setup: Setup) with scenarios {
+  with_tool(() => {
+    setup.run(flags: " --no-plot")
+    expect io.list_names("bed") == ["signal.csv", "truth.csv"]
+    (signal, truth_table) = (text_of("bed/signal.csv"), text_of("bed/truth.csv"))
+
+    setup.run()
+    expect io.list_names("bed") == ["plot.svg", "signal.csv", "truth.csv"]
+    expect text_of("bed/signal.csv") == signal and text_of("bed/truth.csv") == truth_table
+  })
+}
+
+test "--no-plot may stand anywhere among the other options" with scenarios {
+  with_tool(() => {
+    var arguments: List<Text> = ["--length 3", "mix.csv", "--rate 1", "-o bed"]
+    arguments.insert(each(0..=4), "--no-plot")
+    expect run_command(arguments.join(" ")) == CommandResult {}
+    expect io.list_names("bed") == ["signal.csv", "truth.csv"]
+  })
+}
+
+test "--no-plot removes an earlier run's plot, and nothing else" with scenarios {
+  with_tool(() => {
+    expect run_command("mix.csv -o bed --length 3 --rate 1") == CommandResult {}
+    write_file("bed/mine.svg", "mine")
+    for folder in ["bed", "new"] {
+      expect run_command("mix.csv -o {folder} --length 5 --rate 1 --no-plot") == CommandResult {}
+    }
+
+    expect files_in("bed") == files_in("new")
+    expect io.list_names("bed") == ["mine.svg", "signal.csv", "truth.csv"]
   })
 }
 
@@ -427,6 +461,7 @@ test "a command line that's wrong for its command is refused" with scenarios {
       ("mix.csv -o new --length 5", "--rate is needed"),
       ("-o new --length 5 --rate 1", "too few arguments for COMPOUNDS: expected 1"),
       ("{make} mix.csv", "too many arguments for COMPOUNDS: expected 1"),
+      ("{make} --no-plot=yes", "--no-plot doesn't take a value"),
       ("{make} --window 2", "unknown option --window"),
       ("{make} --tolerance 5", "unknown option --tolerance"),
       ("{make} --against whole", "unknown option --against"),
@@ -438,6 +473,7 @@ test "a command line that's wrong for its command is refused" with scenarios {
       ("score bed found.csv --rate 1", "score doesn't take --rate"),
       ("score bed found.csv --drift 1", "score doesn't take --drift"),
       ("score bed found.csv --seed 0", "score doesn't take --seed"),
+      ("score bed found.csv --no-plot", "score doesn't take --no-plot"),
       ("score bed found.csv --window -0.0001", "--window: has to be from 0 to 1e6"),
       ("score bed found.csv --tolerance 1000001", "--tolerance: has to be from 0 to 1e6"),
       ("score bed found.csv --against all", "--against has to be one of whole, inside"),
@@ -462,6 +498,7 @@ test "the help gives both commands" with scenarios {
       outcome = run_command(arguments)
       expect outcome.exit_code == 0
       expect outcome.stdout.contains("chromatogram [options] COMPOUNDS")
+      expect outcome.stdout.contains("--no-plot")
       expect outcome.stdout.contains("chromatogram score FOLDER FOUND.csv")
     }
   })
