@@ -20,6 +20,9 @@ fn text_of(path: Str) -> Text { read_file(path) else panic("{path} should be the
 
 const outputs: List<Text> = ["signal.csv", "plot.svg", "truth.csv"]
 
+// Makes a test run both with and without the option. Add it to the end of a command.
+fn each_plot_flag() -> Str { each("", " --no-plot") }
+
 fn files_in(folder: Str) -> List<Text?> { outputs.map(name => read_file("{folder}/{name}")) }
 
 data SignalRow { time: F64, signal: F64, baseline: F64 }
@@ -329,6 +332,7 @@ test "the baseline doesn't depend on the compounds" with scenarios {
 }
 
 test "bad input is refused, and nothing is written" with scenarios {
+  flag = each_plot_flag()
   with_tool(() => {
     write_file("bad.csv", "{header}a,1,0,1,1\n")
     for (arguments, message) in [
@@ -341,7 +345,7 @@ test "bad input is refused, and nothing is written" with scenarios {
       ("bad.csv --length 5 --rate 3", "bad.csv: width: has to be from 1e-30 to 1e30, on line 2"),
       ("none.csv --length 5 --rate 3", "\"none.csv\": no such file or folder"),
     ] {
-      outcome = run_command("{arguments} -o bed")
+      outcome = run_command("{arguments} -o bed{flag}")
       expect outcome.exit_code == 2
       expect outcome.stderr.lines()[0] == "chromatogram: {message}"
       expect files_in("bed").all(file => file is none)
@@ -350,10 +354,11 @@ test "bad input is refused, and nothing is written" with scenarios {
 }
 
 test "the list of compounds is never overwritten" with scenarios {
+  flag = each_plot_flag()
   name = each("signal.csv", "plot.svg", "truth.csv")
   with_tool(() => {
     write_file(name, mix)
-    expect run_command("{name} -o . --length 5 --rate 1")
+    expect run_command("{name} -o . --length 5 --rate 1{flag}")
       == CommandResult { exit_code: 2, stderr: "chromatogram: the output would overwrite {name}\n" }
 
     expect text_of(name) == mix
@@ -373,6 +378,26 @@ test "links to an earlier run don't leave its truth table beside a new signal" w
     outcome = run_command("mix.csv -o bed --length 5 --rate 1")
     expect files_in("bed/kept") == kept
     expect outcome.exit_code == 1
+  })
+}
+
+test "--no-plot refuses a link too, and removes nothing" with scenarios {
+  name = each(outputs)
+  with_tool(() => {
+    expect run_command("mix.csv -o bed/kept --length 3 --rate 1") == CommandResult {}
+    kept = files_in("bed/kept")
+    link_in_bed(name, "kept/{name}")
+
+    expect run_command("mix.csv -o bed --length 5 --rate 1 --no-plot").exit_code == 1
+    expect files_in("bed/kept") == kept and io.list_names("bed") == ["kept", name]
+  })
+}
+
+test "--no-plot saves no truth table if it can't remove plot.svg" with scenarios {
+  with_tool(() => {
+    write_file("bed/plot.svg/notes.txt", "mine")
+    expect run_command("mix.csv -o bed --length 5 --rate 1 --no-plot").exit_code == 1
+    expect io.list_names("bed") == ["plot.svg"] and text_of("bed/plot.svg/notes.txt") == "mine"
   })
 }
 
@@ -413,26 +438,35 @@ test "a subnormal is written as 0, in any column" with scenarios {
 }
 
 test "a full disk is reported" with scenarios {
+  flag = each_plot_flag()
   with_tool(() => {
     set_disk_fault(:full, checks_next_run: false)
-    outcome = run_command("mix.csv -o bed --length 5 --rate 1")
+    outcome = run_command("mix.csv -o bed --length 5 --rate 1{flag}")
     expect outcome.exit_code == 1
     expect outcome.stderr.contains("full")
   })
 }
 
 test "two runs into one folder act as if one ran after the other" with scenarios {
+  (first, second) = (each_plot_flag(), each_plot_flag())
   with_tool(() => {
-    check_concurrent("mix.csv -o bed --length 3 --rate 1", "mix.csv -o bed --length 25 --rate 0.2")
+    check_concurrent(
+      "mix.csv -o bed --length 3 --rate 1{first}",
+      "mix.csv -o bed --length 25 --rate 0.2{second}",
+    )
   })
 }
 
 test "whatever fails, a truth table is only ever beside its own signal and plot" with scenarios {
+  flag = each_plot_flag()
   with_tool(() => {
     expect run_command("mix.csv -o bed --length 3 --rate 1").exit_code == 0
-    expect run_command("mix.csv -o new --length 25 --rate 0.2").exit_code == 0
+    expect run_command("mix.csv -o new --length 25 --rate 0.2{flag}").exit_code == 0
     earlier = files_in("bed")
-    simulate(() => { _ = run_command("mix.csv -o bed --length 25 --rate 0.2") })
+    simulate(() => {
+      _ = run_command("mix.csv -o bed --length 25 --rate 0.2{flag}")
+    })
+
     if read_file("bed/truth.csv") is not none {
       expect files_in("bed") == earlier or files_in("bed") == files_in("new")
     }
@@ -440,9 +474,10 @@ test "whatever fails, a truth table is only ever beside its own signal and plot"
 }
 
 test "a peak that falls between samples gets a warning" with scenarios {
+  flag = each_plot_flag()
   with_tool(() => {
     write_file("narrow.csv", "{header}narrow,7,0.49,0,1\nenough,3,0.5,0,1\n")
-    expect run_command("narrow.csv -o bed --length 10 --rate 2") == CommandResult {
+    expect run_command("narrow.csv -o bed --length 10 --rate 2{flag}") == CommandResult {
       stderr: "chromatogram: warning: peak 2 is narrower than the time between samples, so they may not add up to its area\n",
     }
 
