@@ -340,6 +340,10 @@ test "bad input is refused, and nothing is written" with scenarios {
         "mix.csv --length 10.5 --rate 3",
         "--length times --rate has to be a whole number of samples",
       ),
+      (
+        "mix.csv --length 10.25 --rate 2",
+        "--length times --rate has to be a whole number of samples",
+      ),
       ("mix.csv --length 0 --rate 3", "--length: has to be above 0 (see --help)"),
       ("mix.csv --length 5 --rate 3 --drift -1", "--drift: has to be from 0 to 1e30 (see --help)"),
       ("bad.csv --length 5 --rate 3", "bad.csv: width: has to be from 1e-30 to 1e30, on line 2"),
@@ -545,6 +549,7 @@ fn scored(exit_code: Int, summary: Str, rows: Str) -> CommandResult {
 }
 
 test "the coffee's peaks are scored, as split by dropped lines and by a fit" with scenarios {
+  flag = each_plot_flag()
   with_tool(() => {
     write_file(
       "coffee.csv",
@@ -560,7 +565,7 @@ test "the coffee's peaks are scored, as split by dropped lines and by a fit" wit
 
         """,
     )
-    expect run_command("coffee.csv --out bed --length 600 --rate 10 --drift 8 --seed 7")
+    expect run_command("coffee.csv --out bed --length 600 --rate 10 --drift 8 --seed 7{flag}")
       == CommandResult {}
 
     write_file(
@@ -620,6 +625,36 @@ test "the coffee's peaks are scored, as split by dropped lines and by a fit" wit
 
         """,
     )
+  })
+}
+
+test "a test bed without its plot is scored like any other" with scenarios {
+  with_tool(() => {
+    write_file("mix.csv", "{header}broad,40,2,0,200\nspike,10,0.25,0,50\nlate,70,2,0,80\n")
+    expect run_command("--no-plot mix.csv --length 60 --rate 2 --out quick") == CommandResult {
+      stderr: "chromatogram: warning: peak 1 is narrower than the time between samples, so they may not add up to its area\n",
+    }
+
+    write_file("found.csv", "apex_time,area\n40.5,190\n10,51\n")
+    expect run_command("score quick found.csv") == scored(
+      0,
+      "2 ok, 0 off, 0 merged, 0 missed, 0 extra, 1 absent",
+      """
+        1,spike,10,10,50,51,2.00,ok
+        2,broad,40,40.5,200,190,-5.00,ok
+        3,late,70,,80,,,absent
+
+        """,
+    )
+
+    write_file("blank.csv", "apex_time,area,start,end\n10,51,9,11\n40.5,190,,\n")
+    for (table_path, message) in [
+      ("blank.csv", "blank.csv: start: is empty, but must be a number, on line 3"),
+      ("quick/plot.svg", "\"quick/plot.svg\": no such file or folder"),
+    ] {
+      expect run_command("score quick {table_path}")
+        == CommandResult { exit_code: 2, stderr: "chromatogram: {message}\n" }
+    }
   })
 }
 

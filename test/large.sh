@@ -40,6 +40,12 @@ awk -F, '
 # The plot doesn't grow with the number of samples.
 [ "$(wc -c < bed/plot.svg)" -lt 500000 ]
 
+# Without the plot, the other two files are the same.
+"$PROGRAM" mix.csv --out quick --length 2000 --rate 500 --drift 10 --seed 1 --no-plot
+cmp bed/signal.csv quick/signal.csv
+cmp bed/truth.csv quick/truth.csv
+[ ! -e quick/plot.svg ]
+
 # A score finds the last of those samples, so just the peaks after it are absent.
 awk -F, 'NR == 1 { print "apex_time,area" } NR > 1 && $3 <= 1999.998 { print $3 "," $7 }' \
   bed/truth.csv > found.csv

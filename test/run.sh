@@ -38,6 +38,11 @@ expect_text sum '2760297952 26735'
 cksum < b/plot.svg > sum
 expect_text sum '4206164335 65340'
 
+# The limits still let it read the list when --no-plot comes first, and remove the earlier plot.
+expect_exit 0 "$PROGRAM" --no-plot mix.csv --out b --length 60 --rate 10 --seed 7
+rm a/bed/plot.svg
+diff -r a/bed b
+
 expect_exit 2 "$PROGRAM" missing.csv --out c --length 60 --rate 10
 expect_text err 'no such file or folder'
 
