@@ -34,6 +34,11 @@ claim before save(folder, recording, rows, has_plot) {
   }
 }
 
+// With --no-plot, the plot isn't even drawn, since the option is there to save that time.
+claim before plot.svg(_, _) {
+  any command_line.read() returned :make(options) { options.has_plot }
+}
+
 claim never uses files except [files.read, io.Folder.lock, save]
 
 spec fn follows_options(recording: Recording, options: Options) -> Bool {
