@@ -12,6 +12,7 @@ Makes chromatograms whose correct peak areas are known, for testing baseline cor
 | `--rate` | Samples per second. The length times the rate has to be a whole number. |
 | `--drift` | How far the baseline may wander from 0, in signal units. It's 1 by default, and 0 is flat. |
 | `--seed` | Chooses the baseline's course. It's 0 by default. |
+| `--no-plot` | Takes no value. The plot isn't drawn, which saves about half of the time, and any earlier plot.svg is removed from the folder. The other two files are the same as without it. |
 
 It exits with 2 for a bad option or list of compounds, and with 1 if it can't write the output.
 
@@ -24,7 +25,7 @@ Each peak is an exponentially modified Gaussian. `retention` is the Gaussian's c
 ## The output
 - **signal.csv** has `time`, `signal`, and the true `baseline` that's part of that signal.
 - **truth.csv** has `id`, `name`, `apex_time`, `height` and `true_area`. The apex and the height are those of the peak by itself, above the baseline. `area_before`, `area_inside` and `area_after` divide the true area at the first and last samples.
-- **plot.svg** shows the signal, the baseline, each peak shaded and numbered with its id, and the start of any tail past the end.
+- **plot.svg** shows the signal, the baseline, each peak shaded and numbered with its id, and the start of any tail past the end. It's left out with `--no-plot`.
 
 ## Scoring
     tmp/main score tmp/bed examples/coffee_found.csv
@@ -66,8 +67,9 @@ Proved, about the values before they're written as text:
 - Each true area is the compound's whole amount, and is never less than `area_inside`. The three parts add up to it, to within 1e-14 of it plus 1e-30. This isn't a bound on the sum of the samples, which can be far more for a peak that's narrower than the time between them.
 
 Proved, about saving:
-- An earlier truth.csv is removed before anything is saved, and nothing else is removed. The new one is saved only after the signal and the plot are on the disk.
-- A run that exits with 0 has saved all three files, unless it only printed the help or a score.
+- An earlier truth.csv is removed before anything is saved. The new one is saved only after the signal and the plot are on the disk, or with `--no-plot`, after the signal is there and any earlier plot.svg is gone. Nothing else is removed.
+- A run that exits with 0 has saved all three files, or just the signal and the truth table with `--no-plot`, unless it only printed the help or a score.
+- A run with `--no-plot` never draws a plot or saves one.
 
 Proved, about a score's rows before they're written as text:
 - Every true peak and every found peak that was read is in exactly one row.
@@ -83,8 +85,9 @@ The proofs stop at the formulas and at the text. They show which peak and which 
 - Reading the options and the compounds, the names of the files, and the text of the CSV files, including that each sample and each truth row gets one line.
 - The plot. Its legend, marks, lines and shading are read back and compared with the CSV files. Up to 25 crowded peaks each keep a number that can be read.
 - That the same options give the same bytes. All three files of one run are pinned by checksum.
+- That signal.csv and truth.csv have the same bytes with `--no-plot` as without it. They're compared on generated runs, and on one of a million samples.
 - That after a failed write, or two runs at once, a truth.csv is only ever beside its own signal and plot. This needs the folder's lock, as well as the order that's proved above.
-- That the list of compounds is never overwritten, and that no file is replaced through a link.
+- That the list of compounds is never overwritten or removed, and that no file is replaced through a link.
 - That a score's pairing is the best one, with ties broken by the rules. It's compared with a list of every possible pairing, for up to 7 peaks on each side.
 - The rest of a score: reading its three files, rounding times, the errors, the verdicts, the order and text of the rows, and the exit codes. Reports are compared with a plain model on generated tables.
 - That an exact table of the peaks passes with every error 0.00, and that the order of the found rows doesn't change the report.
