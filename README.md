@@ -58,28 +58,30 @@ The report is CSV, on standard output. Each true peak has a row, in id order, an
 Standard error gets the count of each verdict. It exits with 0 if every row is ok or absent, and with 3 if not. It exits with 2 for a bad option, test bed or table of found peaks, and with 1 if it can't write the report.
 
 ## What's proved, and what's tested
-Proved, about the values before they're written as text:
+Proved, about a test bed's numbers:
 - The signal, the plot and the truth table are made from one list of compounds, which is read from the file that you name, and from the length, rate, drift and seed that you give.
 - The sample count is exactly the length times the rate. The samples are made once each, in order, and sample i's time is i ÷ rate, apart from rounding.
 - Each sample's signal is its baseline plus every listed peak at that time, and nothing else.
 - Each compound has one truth row. The rows are sorted by apex time, and numbered 1, 2, 3 and so on.
-- A row's apex, height and three parts are worked out from its own compound, and the parts are divided at the first and last samples.
-- Each true area is the compound's whole amount, and is never less than `area_inside`. The three parts add up to it, to within 1e-14 of it plus 1e-30. This isn't a bound on the sum of the samples, which can be far more for a peak that's narrower than the time between them.
+- A row's apex and height are worked out from its own compound. So are `area_before`, `area_inside` and `area_after`, using the times of the first and last samples.
+- Each true area is the compound's whole amount, and is never less than `area_inside`. Those three parts add up to it, apart from rounding (at most 1e-14 of the area, plus 1e-30). This is about the peak's curve: if a peak is narrower than the time between samples, its samples can add up to far more.
 
 Proved, about saving:
-- An earlier truth.csv is removed before anything is saved. The new one is saved only after the signal and the plot are on the disk, or with `--no-plot`, after the signal is there and any earlier plot.svg is gone. Nothing else is removed.
-- A run that exits with 0 has saved all three files, or just the signal and the truth table with `--no-plot`, unless it only printed the help or a score.
+- An earlier truth.csv is removed before anything is saved. The new one is saved only once the run's other files are on the disk.
+- With `--no-plot`, any earlier plot.svg is gone before the new truth.csv is saved. Nothing else is removed.
+- If making a test bed exits with 0, all three files were saved, or the two CSV files with `--no-plot`.
 - A run with `--no-plot` never draws a plot or saves one.
 
-Proved, about a score's rows before they're written as text:
+Proved, about scoring:
 - Every true peak and every found peak that was read is in exactly one row.
-- No pair's rounded times are further apart than the rounded window, and no absent peak is paired.
-- The report is made with the options that you give, and is printed only after all of the input has been accepted.
+- No pair is further apart than the window, once the times and the window are rounded.
+- A peak that counts as absent is never paired. Deciding which peaks are absent is only tested.
+- If the input is refused, no report is printed. That doesn't mean that damaged input is always refused: only the header and the last sample of signal.csv are read, and a file that's cut short can be accepted.
 - Scoring changes no file. It only reads, and locks the folder while it does.
 
 The compiler also checks that the code which makes the three files' contents and the report uses no clock, random source or other outside state, and that only one function writes files.
 
-The proofs stop at the formulas and at the text. They show which peak and which options each number comes from, and not that the formula for it is right. Nor do they show that a valid run succeeds. These are only tested:
+The proofs don't show that the formulas or a score's verdicts are right, that the numbers are read and written correctly, or that a valid run succeeds. These are only tested:
 - That the peak's curve has the right shape and really has that area, and that the apex, the height and each of the three parts are right. They're compared with numerical integration, and both CSV files are compared with a textbook model on generated runs.
 - That the baseline is smooth, follows the seed, and scales with the drift and stays within it.
 - Reading the options and the compounds, the names of the files, and the text of the CSV files, including that each sample and each truth row gets one line.
@@ -89,8 +91,11 @@ The proofs stop at the formulas and at the text. They show which peak and which 
 - That after a failed write, or two runs at once, a truth.csv is only ever beside its own signal and plot. This needs the folder's lock, as well as the order that's proved above.
 - That the list of compounds is never overwritten or removed, and that no file is replaced through a link.
 - That a score's pairing is the best one, with ties broken by the rules. It's compared with a list of every possible pairing, for up to 7 peaks on each side.
+- That a score follows the `--window`, `--tolerance` and `--against` that you give.
 - The rest of a score: reading its three files, rounding times, the errors, the verdicts, the order and text of the rows, and the exit codes. Reports are compared with a plain model on generated tables.
 - That an exact table of the peaks passes with every error 0.00, and that the order of the found rows doesn't change the report.
 - That a score never mixes two runs' files, and that 2,000 crowded peaks score within ten seconds.
 
-Checked at run time: that the options, the compounds and a score's input are in range, and that a peak's apex, height and shares of area are never negative or NaN. The first is refused as bad input. The second would be a bug, and stops the run before anything is saved.
+Checked on every run:
+- The options, the compounds and a score's input are in range. If not, they're refused as bad input.
+- A peak's apex, height and parts of area aren't negative or NaN. That would be a bug, and stops the run before anything is saved.
