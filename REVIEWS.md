@@ -36,3 +36,42 @@ These are listed only for what they cost, since you've already settled them:
 - About 30 odd lists of compounds (byte-order marks, line endings, quotes, blank cells, odd names), odd options, pipes, links, a list that's one of the outputs, and a report written to a full disk.
 - Size: 2,000 peaks in one window score in 0.1 s, and 2 million found peaks in 5 s. 2,000 seeds gave 2,000 different baselines.
 - Three plots, viewed in a browser. A name of more than about 100 characters runs off the legend's edge.
+
+## 2027-01-07, second review, at 6f67d1f
+Two new bugs, one of them small. The code hasn't changed since the review above, so its bug and its questions are still open.
+
+### Bug 1: if the folder is replaced during a run, a truth table ends up beside another run's signal
+A user starts a long run, moves its folder aside, and starts another with the same `--out`.
+
+    printf 'name,retention,width,tailing,amount\nother,100,2,0,50\n' > tmp/other.csv
+    tmp/main examples/coffee.csv --out tmp/bed --length 3600 --rate 1000 &
+    sleep 0.5; mv tmp/bed tmp/old
+    tmp/main tmp/other.csv --out tmp/bed --length 600 --rate 10; wait $!
+    printf 'apex_time,area\n100,50\n' > tmp/found.csv
+    tmp/main score tmp/bed tmp/found.csv
+
+- **Right answer:** each folder holds one run's files, or has no truth.csv. That's rule 6 in NOTES.md, and README.md says it of two runs at once. The first run could finish in tmp/old, or exit with 1.
+- **What it did:** both runs exited with 0, and printed nothing. tmp/bed has the second run's signal, with its one peak, beside the first run's truth.csv and plot.svg, with seven. The second run's truth table is lost, and tmp/old has only a signal. The found table is exactly right for the signal in tmp/bed, and got `7 missed, 1 extra`.
+- It happened in all 13 tries, 5 of them with `--no-plot`.
+- `rm -rf tmp/bed` in place of the `mv` does it too, once the first run has saved its signal and is drawing its plot (5 of 5). Before that, the first run exits with 1, which is right.
+- It needs no second run at the same time. With `--out tmp/latest`, a link to a folder, point the link at a finished test bed during the run. That bed's truth.csv and plot.svg are overwritten, its signal stays, and the run exits with 0.
+- `score` can mix two beds in the same way, though only in a very short moment. While a link was switched nonstop between two whole beds, 34 of 1,000 scores passed with `3 ok` and `4 absent`, for a table that fails against each bed. The beds were the two lists above at 600 s and 200 s, and the table was three.csv from the first review.
+
+### Bug 2 (small): an `--out` that ends in `/.` is refused
+    tmp/main examples/coffee.csv --out tmp/bed/. --length 600 --rate 10
+
+- **Right answer:** the test bed, in tmp/bed. A script gets such a path from `"$root/$sub"` when `sub` is `.`. `--out .`, `--out tmp/bed/./` and `score tmp/bed/.` all work.
+- **What it did:** it exited with 1, whether or not the folder was there, and printed `"(an invalid path, such as one with a name that's empty, . or .., or contains a slash)": the path or the operation is invalid`. Nothing was lost.
+
+### For the owner to decide
+1. **Should `score` read a test bed whose files are links to another folder?** Bazel and git-annex lay files out that way. It exits with 2, "access is denied", and advises editing package.stet. NOTES.md rules such links out only for making a test bed.
+2. **Should an error of exactly 5.005% pass?** NOTES.md says that errors are worked out in floats. So 210.01 against 200 is `5.00` and `ok`, where by hand it's 5.01 and `off`. Times are rounded by their written digits.
+3. **Should a list that isn't UTF-8 be read?** One Windows-1252 `µ`, even in a column that's ignored, has it refused with exit 2. Neither README.md nor NOTES.md names an encoding.
+
+### What else was tried
+- Apexes and heights of 500 peaks against a 260-digit model, with widths and tailings from 1e-30 to 1e30, and 100 of them near where the formula changes. They agreed to 6e-14 of the width and 2e-14 of the height.
+- 10,000 seeds, 32 runs at a time under one new parent folder. Every baseline was different, smooth and within the drift.
+- 1,500 crowded plots of up to 25 peaks. No numbers overlapped, no line left the frame, and every peak within the run had its mark. Four more were viewed in a browser.
+- About 70 odd tables: CR line endings, stray quotes, cells of several lines, rows of commas, a header twice, invisible characters and unusual numbers. About 30 odd options and 45 ways to write the folder.
+- Hard links, one bed inside another, a folder or a pipe in place of each file, other hidden files in the folder, a limit on file size, closed outputs, and the program's own output as its input. Files that the user may not write weren't tried, since the review ran as root.
+- Size: 10,000 compounds for an hour at 20 Hz take 25 s with `--no-plot`. Scoring that bed against 600,000 found peaks with spans, which miss nearly all of its peaks, takes 19 s.
