@@ -268,6 +268,14 @@ test "--no-plot writes the same signal and truth table, and no plot" (setup: Set
   })
 }
 
+test "--out bed/. makes the test bed in bed, whether or not that exists" with scenarios {
+  with_tool(() => {
+    if each(false, true) { io.make_folders("bed") }
+    expect run_command("mix.csv --out bed/. --length 3 --rate 1") == CommandResult {}
+    expect io.list_names("bed") == ["plot.svg", "signal.csv", "truth.csv"]
+  })
+}
+
 test "--no-plot may stand anywhere among the other options" with scenarios {
   with_tool(() => {
     var arguments: List<Text> = ["--length 3", "mix.csv", "--rate 1", "-o bed"]
