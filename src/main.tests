@@ -276,6 +276,21 @@ test "--out bed/. makes the test bed in bed, whether or not that exists" with sc
   })
 }
 
+test "a folder is the same one to both commands, however its path is written" with scenarios {
+  path = each("", "./", "../here/")
+    + "a"
+    + each("/", "//", "/./")
+    + "bed"
+    + each("", "/", "/.", "//.", "/./", "/./.")
+  with_tool(() => {
+    write_file("found.csv", "apex_time,area\n")
+    expect run_command("mix.csv -o plain --length 3 --rate 1") == CommandResult {}
+    expect run_command("mix.csv -o {path} --length 3 --rate 1") == CommandResult {}
+    expect files_in("a/bed") == files_in("plain")
+    expect run_command("score {path} found.csv") == run_command("score plain found.csv")
+  })
+}
+
 test "--no-plot may stand anywhere among the other options" with scenarios {
   with_tool(() => {
     var arguments: List<Text> = ["--length 3", "mix.csv", "--rate 1", "-o bed"]
