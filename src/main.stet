@@ -103,10 +103,15 @@ fn save(folder: Path, recording: Recording, rows: [truth.Row], has_plot: Bool) {
           and io.remove(truth_path(folder), durable: true) returned _))
   }
 
-  claim never uses files except [io.make_folders, io.lock, io.remove, io.save, io.save_with]
+  claim never uses files except [
+    io.Folder.open_or_create,
+    io.Folder.lock,
+    io.remove,
+    io.save,
+    io.save_with,
+  ]
 
-  io.make_folders(folder)
-  _lock = io.lock("{folder}/")
+  _lock = io.Folder.open_or_create(folder).lock()
   io.remove(truth_path(folder))
   if not has_plot { io.remove(plot_path(folder)) }
   io.save_with(signal_path(folder), add => recording.write_csv(add))
