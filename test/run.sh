@@ -48,5 +48,11 @@ expect_text err 'no such file or folder'
 
 expect_exit 1 "$PROGRAM" mix.csv --out mix.csv --length 60 --rate 10
 
+# A file that's a link out of the bed is refused, with no advice on the program's own limits.
+echo apex_time,area > found.csv
+ln -sf ../a/bed/truth.csv b/truth.csv
+expect_exit 2 "$PROGRAM" score b found.csv
+echo 'chromatogram: b/truth.csv is a symbolic link, and a real copy is needed' | diff - err
+
 expect_exit 0 "$PROGRAM" --help
 expect_text out usage
