@@ -842,6 +842,36 @@ test "a score's bad or missing file is named, and nothing is printed" with scena
   })
 }
 
+test "a score refuses a file of the bed that's a link, wherever it points" with scenarios {
+  name = each("signal.csv", "truth.csv")
+  target = each("kept/{name}", "../other/{name}", "missing.csv", "kept", name)
+  with_tool(() => {
+    for folder in ["bed", "bed/kept", "other"] {
+      expect run_command("mix.csv -o {folder} --length 3 --rate 1") == CommandResult {}
+    }
+
+    write_file("found.csv", "apex_time,area\n")
+    remove_file("bed/{name}")
+    file_details.make_symlink_below(io.Folder.open_to_edit("."), "bed/{name}", target)
+    expect run_command("score bed found.csv") == CommandResult {
+      exit_code: 2,
+      stderr: "chromatogram: bed/{name} is a symbolic link, and a real copy is needed\n",
+    }
+  })
+}
+
+test "a score's folder and found table may be links, and so may the plot" with scenarios {
+  with_tool(() => {
+    expect run_command("mix.csv -o bed --length 3 --rate 1 --no-plot") == CommandResult {}
+    write_file("found.csv", "apex_time,area\n")
+    plain = run_command("score bed found.csv")
+    file_details.make_symlink("bed", "latest")
+    file_details.make_symlink("found.csv", "mine.csv")
+    link_in_bed("plot.svg", "missing.svg")
+    expect plain.exit_code == 0 and run_command("score latest mine.csv") == plain
+  })
+}
+
 test "any test bed passes with its own peaks, and no file changes" (setup: Setup, is_inside: Bool)
     with scenarios {
   with_tool(() => {
