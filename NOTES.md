@@ -50,5 +50,6 @@ None.
 - An error is worked out in floats and then rounded to two decimals, with a half going away from 0. It's never `-0.00`, and is `inf` or `-inf` if it's too large to compute. It's the printed error that's compared with the tolerance.
 - The report's names, times and areas are written as in the truth table, unrounded. Cells that don't apply are empty.
 - Only the header and the last sample of signal.csv are read, so damage between them isn't noticed.
+- If signal.csv or truth.csv is a symbolic link, wherever it points, a score exits with 2 and asks for a real copy. The folder and the found table may be links.
 - Scoring waits for a run that's saving into the same folder.
 - With exit code 2, there's a reason on standard error and nothing on standard output. With 1, which includes a closed pipe, the reason takes the place of the counts.

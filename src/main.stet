@@ -119,10 +119,10 @@ fn save(folder: Path, recording: Recording, rows: [truth.Row], has_plot: Bool) {
   io.save(truth_path(folder), truth.to_csv(rows))
 }
 
-// A save follows a link, and so would replace a file that may belong to another run.
-fn refuse_links(folder: Path) {
-  for output in output_paths(folder) {
-    if file_details.metadata(output, follow: false)?.kind == :link { fail io.error(output, :link) }
+// A link leads to a file that may belong to another run.
+fn refuse_links(paths: [Path]) {
+  for path in paths {
+    if file_details.metadata(path, follow: false)?.kind == :link { fail io.error(path, :link) }
   }
 }
 
@@ -155,7 +155,7 @@ fn run(options: Options) {
   recording = Recording { timing, peaks, drift: options.drift, seed: options.seed }
   rows = truth.rows(listed, timing)
   {
-    refuse_links(options.out.path())
+    refuse_links(output_paths(options.out.path()))
     if would_overwrite(options.compounds.path(), options.out.path()) {
       fail Failure.bad_input("the output would overwrite {options.compounds.text()}")
     }
@@ -188,11 +188,17 @@ fn read_last_time(path: Path) -> Seconds {
 // Waits for any run that's saving there, so that the truth table and the signal belong together.
 fn lock_to_read(folder: Path) -> io.Lock { io.Folder.open_to_read(folder).lock(shared: true) }
 
+fn unreadable(e: io.Error) -> Failure {
+  if e.reason != :link { return :bad_input("{e}") }
+  :bad_input("{e.path} is a symbolic link, and a real copy is needed")
+}
+
 fn read_answers(folder: Path, name: Str) -> Answers {
   _lock = lock_to_read(folder) catch e {
     fail Failure.bad_input("can't read {name}/truth.csv: {e}")
   }
 
+  refuse_links([truth_path(folder), signal_path(folder)]) catch e { fail unreadable(e) }
   text = io.read_text(truth_path(folder)) catch e { fail Failure.bad_input("{e}") }
   peaks = answers.true_peaks(text) catch e { fail Failure.bad_input("{name}/truth.csv: {e}") }
   last_time = read_last_time(signal_path(folder)) catch e {
