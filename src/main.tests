@@ -909,6 +909,32 @@ test "a score never mixes two runs' files" with scenarios {
   })
 }
 
+test "a score reads one bed, even if a link to it is switched to another" with scenarios {
+  operation = each(1..=40)
+  with_tool(() => {
+    // The first bed's peaks would all be absent, if judged by the second's last sample.
+    write_file("other.csv", "{header}other,1,1,0,5\n")
+    expect run_command("mix.csv -o first --length 60 --rate 1") == CommandResult {}
+    expect run_command("other.csv -o second --length 3 --rate 1") == CommandResult {}
+    write_file("found.csv", "apex_time,area\n")
+    scores = ["first", "second"].map(folder => run_command("score {folder} found.csv"))
+
+    file_details.make_symlink("first", "bed")
+    (outcome, switched) = sim.pause_at_file_operation(
+      operation,
+      1m,
+      () => run_command("score bed found.csv"),
+      _ => {
+        io.remove("bed")
+        file_details.make_symlink("second", "bed")
+      },
+    )
+
+    expect scores.has(outcome)
+    if operation == 40 { expect switched is none }  // So no operation was left out.
+  })
+}
+
 test "a missing test bed is refused, and isn't made" with scenarios {
   with_tool(() => {
     write_file("found.csv", "apex_time,area\n")
