@@ -9,7 +9,7 @@ None.
 3. The CSV has exactly run length × rate samples, and sample i is at time i ÷ rate.
 4. Every compound has one truth row. The rows are sorted by apex time, and their ids are distinct.
 5. The same options always give the same bytes.
-6. A truth table is never left beside another run's signal or plot.
+6. A truth table is never left beside another run's signal or plot, or scored with another run's signal.
 7. In a score, every true peak and every found peak is in exactly one row, and no pair is further apart than the window.
 8. A table of exactly the peaks that aren't absent, with their apex times and expected areas, passes with every error 0.00.
 9. Scoring changes no file, and the order of the found rows never changes the report.
@@ -33,6 +33,7 @@ None.
 - The CSV files have a header and LF line endings. Numbers are written in full, maybe with an exponent, except that one smaller than about 2e-308 is written as 0.
 - The three parts of an area are right to about 1e-15 of the whole, so a part that is smaller than that may be written as 0.
 - A run that fails or is interrupted while it writes may leave the folder with no truth.csv, and so lose the earlier one. A run whose output would replace its own list of compounds is refused.
+- A run keeps to the folder that was there when it began, or else the one that it made. If that's renamed, or a link to it is repointed, the run still saves there. If it's deleted, the run exits with 1, unless it had saved everything.
 - If signal.csv, plot.svg or truth.csv is a symbolic link, the run changes nothing and exits with 1. The folder itself may be a link.
 - A run with `--no-plot` removes any plot.svg in its folder, to keep rule 6. If it can't, it exits with 1 and leaves no truth.csv. So it's refused too if plot.svg is a link, or is its list of compounds.
 - The plot goes on for 15% past the run length if any peak has more than 0.05% of its area after the last sample. A peak whose apex is then out of view has no mark, but is in the legend.
@@ -51,5 +52,5 @@ None.
 - The report's names, times and areas are written as in the truth table, unrounded. Cells that don't apply are empty.
 - Only the header and the last sample of signal.csv are read, so damage between them isn't noticed.
 - If signal.csv or truth.csv is a symbolic link, wherever it points, a score exits with 2 and asks for a real copy. The folder and the found table may be links.
-- Scoring waits for a run that's saving into the same folder.
+- Scoring waits for a run that's saving into the same folder. It reads both files from the folder that it opened, even if another takes its place. Both have to be regular files, and not pipes.
 - With exit code 2, there's a reason on standard error and nothing on standard output. With 1, which includes a closed pipe, the reason takes the place of the counts.

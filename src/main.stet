@@ -1,7 +1,6 @@
 // The commands. One reads the options and the compounds, and saves the test bed's files in a
 // folder. The other reads a test bed and a table of found peaks, and prints their score.
 import cli
-import file_details
 import io
 import system
 import ./answers { Answers }
@@ -19,12 +18,19 @@ import ./truth
 // Each case holds the message for the user.
 type Failure = bad_input(Text) | write_failed(Text)
 
+// The files go in a folder that was opened by the path that the user gave.
+claim before save(folder, _, _, _) {
+  any command_line.read() returned :make(options) {
+    io.Folder.open_to_edit(options.out.path()) returned folder
+      or io.Folder.open_or_create(options.out.path()) returned folder
+  }
+}
+
 // The signal and the truth table that are saved come from the same compounds and the same timing,
 // and those are the ones that the user asked for.
-claim before save(folder, recording, rows, has_plot) {
+claim before save(_, recording, rows, has_plot) {
   any command_line.read() returned :make(options) {
-    folder == options.out.path()
-      and has_plot == options.has_plot
+    has_plot == options.has_plot
       and follows_options(recording, options)
       and any read_compounds(path, _) returned listed {
         path == options.compounds.path()
@@ -39,7 +45,14 @@ claim before plot.svg(_, _) {
   any command_line.read() returned :make(options) { options.has_plot }
 }
 
-claim never uses files except [files.read, io.Folder.lock, save]
+claim never uses files except [
+  files.read,
+  io.Folder.open_to_edit,
+  io.Folder.open_or_create,
+  io.sync_parent,
+  io.Folder.lock,
+  save,
+]
 
 spec fn follows_options(recording: Recording, options: Options) -> Bool {
   recording.timing.length == options.length
@@ -59,79 +72,84 @@ fn read_compounds(path: Path, name: Str) -> List<Compound> {
   compounds.parse(text) catch e { fail Failure.bad_input("{name}: {e}") }
 }
 
-fn signal_path(folder: Path) -> Path { "{folder}/signal.csv" }
-fn plot_path(folder: Path) -> Path { "{folder}/plot.svg" }
-fn truth_path(folder: Path) -> Path { "{folder}/truth.csv" }
-
-fn output_paths(folder: Path) -> List<Path> {
-  [signal_path(folder), plot_path(folder), truth_path(folder)]
-}
+// A bed's folder is opened once, and these are found in it. Its path may come to lead elsewhere.
+const signal_file = "signal.csv"
+const plot_file = "plot.svg"
+const truth_file = "truth.csv"
+const output_files: [Str] = [signal_file, plot_file, truth_file]
 
 // The truth table is removed first and saved last, under a lock. So if it's there, the other files
 // belong to it, even after a crash or two runs at once.
-fn save(folder: Path, recording: Recording, rows: [truth.Row], has_plot: Bool) {
-  // Each file is made from this recording and these rows.
-  claim before io.save_with(path, _, _) { path == signal_path(folder) }
+fn save(folder: io.Folder, recording: Recording, rows: [truth.Row], has_plot: Bool) {
+  // Each file is made from this recording and these rows, and goes in this folder.
+  claim before io.Folder.save_with(into, name, _, _, _) {
+    identical(into, folder) and name == signal_file
+  }
+
   claim before Recording.write_csv(written, _) { identical(written, recording) }
   claim Recording.write_csv.calls.size <= 1
-  claim before io.save(path, bytes, _) {
-    (path == plot_path(folder) and bytes == plot.svg(recording, rows).bytes)
-      or (path == truth_path(folder) and bytes == truth.to_csv(rows).bytes)
+  claim before io.Folder.save(into, name, bytes, _, _) {
+    identical(into, folder)
+      and ((name == plot_file and bytes == plot.svg(recording, rows).bytes)
+        or (name == truth_file and bytes == truth.to_csv(rows).bytes))
   }
 
   claim if succeeds {
-    Recording.write_csv returned _ and io.save(truth_path(folder)) returned _
+    Recording.write_csv returned _ and io.Folder.save(path: truth_file) returned _
   }
 
   // Each step waits until the one before it would survive a power cut.
-  claim before io.save_with(_, _, _) { io.remove(truth_path(folder), durable: true) returned _ }
-  claim before io.save(_, _, _) { io.save_with(signal_path(folder), durable: true) returned _ }
-  claim before io.save(path, _, _) {
+  claim before io.Folder.save_with(_, _, _, _, _) {
+    io.Folder.remove(path: truth_file, durable: true) returned _
+  }
+
+  claim before io.Folder.save(_, _, _, _, _) {
+    io.Folder.save_with(path: signal_file, durable: true) returned _
+  }
+
+  claim before io.Folder.save(_, name, _, _, _) {
     if has_plot {
-      path == plot_path(folder) or io.save(plot_path(folder), durable: true) returned _
+      name == plot_file or io.Folder.save(path: plot_file, durable: true) returned _
     } else {
-      path == truth_path(folder) and io.remove(plot_path(folder), durable: true) returned _
+      name == truth_file and io.Folder.remove(path: plot_file, durable: true) returned _
     }
   }
 
   // Nothing is removed but the earlier run's truth table, and then its plot if there's no new one.
-  claim before io.remove(path, _) {
-    io.save_with never called
-      and (path == truth_path(folder)
+  claim before io.Folder.remove(from, name, _) {
+    identical(from, folder)
+      and io.Folder.save_with never called
+      and (name == truth_file
         or (not has_plot
-          and path == plot_path(folder)
-          and io.remove(truth_path(folder), durable: true) returned _))
+          and name == plot_file
+          and io.Folder.remove(path: truth_file, durable: true) returned _))
   }
 
   claim never uses files except [
-    io.Folder.open_or_create,
     io.Folder.lock,
-    io.remove,
-    io.save,
-    io.save_with,
+    io.Folder.remove,
+    io.Folder.save,
+    io.Folder.save_with,
   ]
 
-  _lock = io.Folder.open_or_create(folder).lock()
-  io.remove(truth_path(folder))
-  if not has_plot { io.remove(plot_path(folder)) }
-  io.save_with(signal_path(folder), add => recording.write_csv(add))
-  if has_plot { io.save(plot_path(folder), plot.svg(recording, rows)) }
-  io.save(truth_path(folder), truth.to_csv(rows))
+  _lock = folder.lock()
+  folder.remove(truth_file)
+  if not has_plot { folder.remove(plot_file) }
+  folder.save_with(signal_file, add => recording.write_csv(add))
+  if has_plot { folder.save(plot_file, plot.svg(recording, rows)) }
+  folder.save(truth_file, truth.to_csv(rows))
 }
 
 // A link leads to a file that may belong to another run.
-fn refuse_links(paths: [Path]) {
-  for path in paths {
-    if file_details.metadata(path, follow: false)?.kind == :link { fail io.error(path, :link) }
+fn refuse_links(folder: io.Folder, names: [Str]) {
+  for name in names {
+    if folder.stat(name)?.kind == :link { fail folder.error(name, :link) }
   }
 }
 
-fn would_overwrite(input: Path, folder: Path) -> Bool {
-  for output in output_paths(folder) {
-    if io.is_same_file(input, output) { return true }
-  }
-
-  false
+fn would_overwrite(input: Path, folder: io.Folder) -> Bool {
+  listed = io.stat(input) else return false
+  output_files.any(name => folder.stat(name) is some(output) and output.is_same_file(listed))
 }
 
 // The samples of such a peak can miss it, or add up to more than its true area.
@@ -150,17 +168,23 @@ fn run(options: Options) {
     fail Failure.bad_input("{problem.message}")
   }
 
+  // The folder could be replaced while the list is read, so it's opened first. But bad input makes
+  // no folder, and is reported ahead of a bad one, so any failure is left to the second try below.
+  existing = some(io.Folder.open_to_edit(options.out.path())) catch _ { none }
   listed = read_compounds(options.compounds.path(), options.compounds.text())
   peaks = listed.map(compound => compound.peak)
   recording = Recording { timing, peaks, drift: options.drift, seed: options.seed }
   rows = truth.rows(listed, timing)
   {
-    refuse_links(output_paths(options.out.path()))
-    if would_overwrite(options.compounds.path(), options.out.path()) {
+    // Whoever made the folder may not have synced its name.
+    if existing is not none { io.sync_parent(options.out.path()) }
+    folder = existing else io.Folder.open_or_create(options.out.path())
+    refuse_links(folder, output_files)
+    if would_overwrite(options.compounds.path(), folder) {
       fail Failure.bad_input("the output would overwrite {options.compounds.text()}")
     }
 
-    save(options.out.path(), recording, rows, options.has_plot)
+    save(folder, recording, rows, options.has_plot)
   } catch io.Error(e) {
     fail Failure.write_failed("{e}")
   }
@@ -176,8 +200,8 @@ fn read_found(path: Path, name: Str) -> List<FoundPeak> {
 // This holds many of the signal's lines, each of which is three numbers.
 const signal_end_bytes = 4096
 
-fn read_last_time(path: Path) -> Seconds {
-  file = io.open(path)
+fn read_last_time(folder: io.Folder) -> Seconds {
+  file = folder.open(signal_file)
   size = file.size()
   count = min(size, signal_end_bytes)
   head = file.read_exact(0, count) else fail file.error(:changed)
@@ -186,26 +210,41 @@ fn read_last_time(path: Path) -> Seconds {
 }
 
 // Waits for any run that's saving there, so that the truth table and the signal belong together.
-fn lock_to_read(folder: Path) -> io.Lock { io.Folder.open_to_read(folder).lock(shared: true) }
+fn lock_to_read(path: Path) -> (io.Folder, io.Lock) {
+  folder = io.Folder.open_to_read(path)
+  lock = folder.lock(shared: true)
+  (folder, lock)
+}
 
 fn unreadable(e: io.Error) -> Failure {
   if e.reason != :link { return :bad_input("{e}") }
   :bad_input("{e.path} is a symbolic link, and a real copy is needed")
 }
 
-fn read_answers(folder: Path, name: Str) -> Answers {
-  _lock = lock_to_read(folder) catch e {
+fn read_answers(path: Path, name: Str) -> Answers {
+  // Both files are read from one open folder.
+  claim never uses files except [
+    lock_to_read,
+    io.Folder.stat,
+    io.Folder.read_text,
+    io.Folder.open,
+    io.File.size,
+    io.File.read_exact,
+  ]
+  claim io.Folder.open_to_read.calls.size <= 1
+
+  (folder, _lock) = lock_to_read(path) catch e {
     fail Failure.bad_input("can't read {name}/truth.csv: {e}")
   }
 
-  refuse_links([truth_path(folder), signal_path(folder)]) catch e { fail unreadable(e) }
-  text = io.read_text(truth_path(folder)) catch e { fail Failure.bad_input("{e}") }
+  refuse_links(folder, [truth_file, signal_file]) catch e { fail unreadable(e) }
+  text = folder.read_text(truth_file) catch e { fail unreadable(e) }
   peaks = answers.true_peaks(text) catch e { fail Failure.bad_input("{name}/truth.csv: {e}") }
-  last_time = read_last_time(signal_path(folder)) catch e {
-    fail Failure.bad_input(match e {
-      io.Error(reason) => "{reason}"
-      answers.SignalProblem(problem) => "{name}/signal.csv: {problem.message}"
-    })
+  last_time = read_last_time(folder) catch e {
+    fail match e {
+      io.Error(reason) => unreadable(reason)
+      answers.SignalProblem(problem) => Failure.bad_input("{name}/signal.csv: {problem.message}")
+    }
   }
 
   Answers { peaks, last_time }

@@ -514,7 +514,6 @@ test "a run keeps to the folder that it began with, whenever that's replaced" wi
     }
 
     write_file("blank.csv", header)
-    second = files_in("second")
     replacement.prepare()
     (outcome, replaced) = sim.pause_at_file_operation(
       operation,
@@ -525,7 +524,8 @@ test "a run keeps to the folder that it began with, whenever that's replaced" wi
 
     if replaced is none { return }
     expect operation < 120  // So no operation was left out.
-    expect files_in("bed") == second and io.list_names("bed").size == 3
+    expect outputs.all(name => io.read_text("bed/{name}") == "second")
+    expect io.list_names("bed").size == 3
     if replacement == :deleted {
       // With nothing left to save, it may have finished.
       expect outcome.exit_code is 0 | 1
