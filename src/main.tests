@@ -874,6 +874,57 @@ test "a peak within a found one's span is merged, unless it's absent" with scena
   })
 }
 
+// A bed whose last three peaks come after its last sample. One of those has no area.
+const late_truth = """
+  id,name,apex_time,height,true_area,area_before,area_inside,area_after
+  1,a,3,39.89422804014327,100,0.13498980316301035,99.86501009817822,9.865876450377015e-8
+  2,b,8,79.78845608028654,200,1.3322676295501878e-13,168.26894921370845,31.731050786291416
+  3,c,9.001,39.89422804014327,100,0,49.96010577860892,50.03989422139108
+  4,blank,9.5,0,0,0,0,0
+  5,d,10.5,119.68268412042981,300,0,20.042160380657425,279.95783961934256
+
+  """
+
+const late_signal = """
+  time,signal,baseline
+  0,0.8096340724088282,0.36644923121401685
+  1,6.102566715221207,0.7034700620749561
+  2,24.99132119580591,0.7942475278078761
+  3,40.67815805306019,0.7836320649875747
+  4,24.838031577257162,0.6140450697300908
+  5,6.483236229389166,0.18440799565967442
+  6,11.570085085322981,-0.11794523892108806
+  7,53.93927651106605,-0.11836277871317823
+  8,109.2659137799141,0.045943492079410654
+  9,127.12983530548006,-0.01379699873866538
+
+  """
+
+fn write_late_bed(found_rows: Str) {
+  write_file("bed/truth.csv", late_truth)
+  write_file("bed/signal.csv", late_signal)
+  write_file("found.csv", "apex_time,area\n{found_rows}")
+}
+
+fn is_refused_as_cut(outcome: CommandResult, name: Str) -> Bool {
+  outcome.exit_code == 2
+    and outcome.stdout == ""
+    and outcome.stderr.starts_with("chromatogram: bed/{name}: it's cut short")
+}
+
+test "a test bed that's cut short doesn't give a pass" with scenarios {
+  (name, whole, lost_from, found_rows) = each(
+    ("signal.csv", late_signal, "3866538\n", "3,100\n8,200\n"),
+    ("signal.csv", late_signal, "6,11.57", "3,100\n"),
+    ("truth.csv", late_truth, "77015e-8", "3,100\n"),
+  )
+  with_tool(() => {
+    write_late_bed(found_rows)
+    write_file("bed/{name}", whole.cut_text(lost_from).0)
+    expect is_refused_as_cut(run_command("score bed found.csv"), name)
+  })
+}
+
 test "a score's bad or missing file is named, and nothing is printed" with scenarios {
   (path, text, message) = each(
     ("found.csv", some("apex_time,area\n20,100\n90,NaN\n"), "found.csv: area: has to be from"),
