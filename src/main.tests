@@ -925,6 +925,42 @@ test "a test bed that's cut short doesn't give a pass" with scenarios {
   })
 }
 
+// Scores the bed with this file cut to this size, and then mends it. Returns whether it was
+// refused.
+fn is_cut_noticed(name: Str, size: Int) -> Bool {
+  whole = text_of("bed/{name}")
+  write_file("bed/{name}", whole.bytes[..size])
+  outcome = run_command("score bed found.csv")
+  write_file("bed/{name}", whole)
+  expect is_refused_as_cut(outcome, name) or outcome.exit_code is 0 | 3
+  outcome.exit_code == 2
+}
+
+test "a file that's cut anywhere inside a line is refused" with scenarios {
+  (name, whole) = each(("signal.csv", late_signal), ("truth.csv", late_truth))
+  with_tool(() => {
+    write_late_bed("")
+    for size in 0..whole.size {
+      if size == 0 or whole[size - 1] != '\n' { expect is_cut_noticed(name, size) }
+    }
+  })
+}
+
+test "a signal is refused just when it has lost the apex of a peak that was mostly recorded" (
+  setup: Setup,
+) with scenarios {
+  with_tool(() => {
+    setup.run(flags: " --no-plot")
+    write_file("found.csv", "apex_time,area\n")
+    recorded = truth_in("bed").filter(row => row.area_inside > 0.51 * row.true_area)
+    lines = text_of("bed/signal.csv").lines().map(line => line.size + 1)
+    for i, sample in signal_in("bed") {
+      has_lost_one = recorded.any(row => row.apex_time.round_to(3) > sample.time.round_to(3))
+      expect is_cut_noticed("signal.csv", lines[..i + 2].sum()) == has_lost_one
+    }
+  })
+}
+
 test "a score's bad or missing file is named, and nothing is printed" with scenarios {
   (path, text, message) = each(
     ("found.csv", some("apex_time,area\n20,100\n90,NaN\n"), "found.csv: area: has to be from"),
