@@ -15,6 +15,7 @@ None.
 9. Scoring changes no file, and the order of the found rows never changes the report.
 10. For the same compounds and other options, signal.csv and truth.csv have the same bytes with `--no-plot` as without it.
 11. A run with `--no-plot` never draws a plot.
+12. A test bed as the program made it is never refused as cut short.
 
 ## Other rules
 ### Making a test bed
@@ -50,7 +51,7 @@ None.
 - Two tables of 2,000 peaks score within ten seconds, however crowded. Time and memory grow with the number of possible pairs: two tables of 30,000, all within one window, take about 10 s and 1 GB.
 - An error is worked out in floats and then rounded to two decimals, with a half going away from 0. It's never `-0.00`, and is `inf` or `-inf` if it's too large to compute. It's the printed error that's compared with the tolerance.
 - The report's names, times and areas are written as in the truth table, unrounded. Cells that don't apply are empty.
-- Only the header and the last sample of signal.csv are read, so damage between them isn't noticed.
+- A line end is LF or CR LF, and an empty file counts as cut short. Whether an apex is after the last sample goes by the rounded times, in that check too.
 - If signal.csv or truth.csv is a symbolic link, wherever it points, a score exits with 2 and asks for a real copy. The folder and the found table may be links.
 - Scoring waits for a run that's saving into the same folder. It reads both files from the folder that it opened, even if another takes its place. Both have to be regular files, and not pipes.
 - With exit code 2, there's a reason on standard error and nothing on standard output. With 1, which includes a closed pipe, the reason takes the place of the counts.

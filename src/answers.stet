@@ -18,12 +18,19 @@ data SignalRow { time: Seconds, signal: F64, baseline: F64 }
 TruePeak is csv.Csv
 SignalRow is csv.Csv
 
-pub table SignalProblem | message: LogLine {
-  bad_header            | "the header isn't time,signal,baseline"
-  no_last_sample        | "it doesn't end with a sample"
+pub table Problem | message: LogLine {
+  bad_header      | "the header isn't time,signal,baseline"
+  no_last_sample  | "it doesn't end with a sample"
+  no_line_end     | "it's cut short, since it doesn't end with a line end"
+}
+
+Problem is Shown {
+  fn text(self) -> LogLine { @message }
 }
 
 pub fn true_peaks(truth_csv: Str) -> List<TruePeak> {
+  if not truth_csv.ends_with("\n") { fail Problem.no_line_end }
+
   // A name can be of any length.
   csv.decode_with<TruePeak>(truth_csv, csv.Options { max_row_bytes: truth_csv.size })
 }
@@ -31,16 +38,27 @@ pub fn true_peaks(truth_csv: Str) -> List<TruePeak> {
 // A signal can be larger than memory, so this takes just its first and last few lines, which may
 // overlap.
 pub fn last_time(head: Str, tail: Str) -> Seconds {
+  if not tail.ends_with("\n") { fail Problem.no_line_end }
   header = head.lines().first() else ""
-  if header != "time,signal,baseline" { fail SignalProblem.bad_header }
+  if header != "time,signal,baseline" { fail Problem.bad_header }
 
   // The tail's first line is the header, or else may have lost its start.
   whole_lines = tail.cut('\n').1 else ""
   last = whole_lines.lines().last_where(line => not line.is_empty()) else ""
-  samples = csv.decode<SignalRow>("{header}\n{last}", ',') catch _ {
-    fail SignalProblem.no_last_sample
-  }
+  samples = csv.decode<SignalRow>("{header}\n{last}", ',') catch _ { fail Problem.no_last_sample }
 
-  [sample] = samples else fail SignalProblem.no_last_sample
+  [sample] = samples else fail Problem.no_last_sample
   sample.time
+}
+
+pub fn TruePeak.is_after(self, last_time: Seconds) -> Bool {
+  millis.nearest(@apex_time) > millis.nearest(last_time)
+}
+
+// Returns a peak which shows that the signal once went on for longer. At most half of a peak's area
+// comes before its apex, and the other 1% is room for rounding.
+pub fn Answers.lost_peak(self) -> read TruePeak? {
+  @peaks.first_where(
+    peak => peak.is_after(@last_time) and 100.0 * peak.area_inside > 51.0 * peak.true_area
+  )
 }

@@ -243,11 +243,18 @@ fn read_answers(path: Path, name: Str) -> Answers {
   last_time = read_last_time(folder) catch e {
     fail match e {
       io.Error(reason) => unreadable(reason)
-      answers.SignalProblem(problem) => Failure.bad_input("{name}/signal.csv: {problem.message}")
+      answers.Problem(problem) => Failure.bad_input("{name}/signal.csv: {problem}")
     }
   }
 
-  Answers { peaks, last_time }
+  bed = Answers { peaks, last_time }
+  if bed.lost_peak() is some(peak) {
+    fail Failure.bad_input(
+      "{name}/signal.csv: it's cut short, since it ends before the apex of peak {peak.id}, which was mostly recorded"
+    )
+  }
+
+  bed
 }
 
 // Returns the exit code.

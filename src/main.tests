@@ -968,7 +968,8 @@ test "a score's bad or missing file is named, and nothing is printed" with scena
     ("bed/truth.csv", none, "\"bed/truth.csv\": no such file"),
     ("bed/truth.csv", "id,name,apex_time\n", "bed/truth.csv: true_area: "),
     ("bed/signal.csv", none, "\"bed/signal.csv\": no such file"),
-    ("bed/signal.csv", "", "bed/signal.csv: the header isn't"),
+    ("bed/signal.csv", "", "bed/signal.csv: it's cut short"),
+    ("bed/signal.csv", "\n", "bed/signal.csv: the header isn't"),
     ("bed/signal.csv", "time,signal,baseline\n", "bed/signal.csv: it doesn't end with a sample"),
   )
   with_tool(() => {

@@ -101,7 +101,7 @@ spec fn is_judged(row: Row, rules: Rules) -> Bool {
 pub fn passes(rows: [Row]) -> Bool { rows.all(row => row.verdict is :ok | :absent) }
 
 fn is_absent(peak: TruePeak, last_time: Seconds, rules: Rules) -> Bool {
-  rules.expected_area(peak) == 0.0 or millis.nearest(peak.apex_time) > millis.nearest(last_time)
+  rules.expected_area(peak) == 0.0 or peak.is_after(last_time)
 }
 
 // The sort is stable, so the extras keep their order.
