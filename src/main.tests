@@ -906,6 +906,66 @@ fn write_late_bed(found_rows: Str) {
   write_file("found.csv", "apex_time,area\n{found_rows}")
 }
 
+test "a peak that the recording's end cuts off may be reported" with scenarios {
+  with_tool(() => {
+    write_file("late.csv", "{header}a,19.95,1,0,100\n")
+    write_file("found.csv", "apex_time,area\n19.9,48")
+    expect run_command("late.csv --out bed/. --length 20 --rate 10") == CommandResult {}
+    expect run_command("score bed found.csv --against inside") == scored(
+      0,
+      "1 ok, 0 off, 0 merged, 0 missed, 0 extra, 0 absent",
+      "1,a,19.95,19.9,48.00611941616273,48,-0.01,ok\n",
+    )
+  })
+}
+
+test "late peaks get only the found peaks after the others' last pair" with scenarios {
+  with_tool(() => {
+    write_late_bed("3,100\n8.9,200\n")
+    expect run_command("score bed found.csv") == scored(
+      0,
+      "2 ok, 0 off, 0 merged, 0 missed, 0 extra, 3 absent",
+      """
+        1,a,3,3,100,100,0.00,ok
+        2,b,8,8.9,200,200,0.00,ok
+        3,c,9.001,,100,,,absent
+        4,blank,9.5,,0,,,absent
+        5,d,10.5,,300,,,absent
+
+        """,
+    )
+
+    write_late_bed("3,100\n7.5,9\n8,200\n9.5,50\n")
+    expect run_command("score bed found.csv") == scored(
+      3,
+      "2 ok, 1 off, 0 merged, 0 missed, 1 extra, 2 absent",
+      """
+        1,a,3,3,100,100,0.00,ok
+        2,b,8,8,200,200,0.00,ok
+        3,c,9.001,9.5,100,50,-50.00,off
+        4,blank,9.5,,0,,,absent
+        5,d,10.5,,300,,,absent
+        ,,,7.5,,9,,extra
+
+        """,
+    )
+
+    write_late_bed("10.2,20\n8.8,50\n")
+    expect run_command("score bed found.csv --against inside --window 0.5") == scored(
+      3,
+      "2 ok, 0 off, 0 merged, 2 missed, 0 extra, 1 absent",
+      """
+        1,a,3,,99.86501009817822,,,missed
+        2,b,8,,168.26894921370845,,,missed
+        3,c,9.001,8.8,49.96010577860892,50,0.08,ok
+        4,blank,9.5,,0,,,absent
+        5,d,10.5,10.2,20.042160380657425,20,-0.21,ok
+
+        """,
+    )
+  })
+}
+
 fn is_refused_as_cut(outcome: CommandResult, name: Str) -> Bool {
   outcome.exit_code == 2
     and outcome.stdout == ""
