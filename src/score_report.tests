@@ -1,6 +1,6 @@
 import random
 import ./answers { Answers, TruePeak }
-import ./every_pairing
+import ./every_pairing { Pair }
 import ./found { FoundPeak }
 import ./peak { Quantity }
 import ./score { Against, Allowance }
@@ -56,12 +56,10 @@ fn Case.expected(self, i: Int) -> Int {
   if @against == :whole { @truths[i].whole } else { @truths[i].inside }
 }
 
-fn Case.is_absent(self, i: Int) -> Bool {
-  @expected(i) == 0 or rounded(@truths[i].apex) > rounded(@last)
-}
+fn Case.is_after_end(self, i: Int) -> Bool { rounded(@truths[i].apex) > rounded(@last) }
 
 fn Case.unpaired_verdict(self, i: Int) -> Str {
-  if @is_absent(i) { return "absent" }
+  if @expected(i) == 0 or @is_after_end(i) { return "absent" }
   apex = rounded(@truths[i].apex)
   is_covered = @founds.any(
     seen => rounded(min(seen.from, seen.to)) <= apex <= rounded(max(seen.from, seen.to))
@@ -69,23 +67,31 @@ fn Case.unpaired_verdict(self, i: Int) -> Str {
   if @has_spans and is_covered { "merged" } else { "missed" }
 }
 
-// Follows the rules word for word, and shares no code with the program.
-fn Case.model_report(self) -> Text {
+// Pairs the late peaks, or else the others, with the found peaks from `first` on.
+fn Case.pairs(self, is_late: Bool, founds: [Seen], first: Int) -> List<Pair> {
   order = List
     .filled_by(@truths.size, i => i)
-    .filter(i => not @is_absent(i))
+    .filter(i => @expected(i) != 0 and @is_after_end(i) == is_late)
     .sorted_by(i => (rounded(@truths[i].apex), @expected(i), i))
-  founds = @founds.sorted_by(seen => (rounded(seen.apex), seen.area, seen.apex))
-  pairs = every_pairing.best(
+  best = every_pairing.best(
     order.map(i => rounded(@truths[i].apex)),
-    founds.map(seen => rounded(seen.apex)),
+    founds[first..].map(seen => rounded(seen.apex)),
     rounded(@window),
   )
+
+  best.map(((at, j)) => (order[at], first + j))
+}
+
+// Follows the rules word for word, and shares no code with the program.
+fn Case.model_report(self) -> Text {
+  founds = @founds.sorted_by(seen => (rounded(seen.apex), seen.area, seen.apex))
+  others = @pairs(false, founds, 0)
+  pairs = others + @pairs(true, founds, if others.last() is some((_, j)) { j + 1 } else { 0 })
 
   var text = Text(header)
   for i, listed in @truths {
     text.add("{i + 1},p{i},{seconds(listed.apex)},")
-    if pairs.first_where(pair => order[pair.0] == i) is some((_, j)) {
+    if pairs.first_where(pair => pair.0 == i) is some((_, j)) {
       error = 100 * (founds[j].area - @expected(i)) / @expected(i)
       verdict = if error.abs() <= @tolerance { "ok" } else { "off" }
       text.add("{seconds(founds[j].apex)},{@expected(i)},{founds[j].area},{error}.00,{verdict}\n")
@@ -147,16 +153,17 @@ test "the order doesn't matter with any numbers at all" (
   expect report_of(bed, peaks.reversed(), rules) == report_of(bed, peaks, rules)
 }
 
-test "a table of the peaks that aren't absent passes exactly" (
+test "a table of the peaks that have an area passes exactly, with or without the late ones" (
   listed: List<(Tick, Quantity, Quantity)>,
   last: Tick,
   rules: Rules,
 ) {
+  has_late_ones = each(false, true)
   var peaks = List<TruePeak>(), perfect = List<FoundPeak>()
   for i, (apex, true_area, area_inside) in listed {
     peaks.push(TruePeak { id: i + 1, name: "", apex_time: seconds(apex), true_area, area_inside })
     area = if rules.against == :whole { true_area } else { area_inside }
-    if area > 0.0 and rounded(apex) <= rounded(last) {
+    if area > 0.0 and (has_late_ones or rounded(apex) <= rounded(last)) {
       perfect.push(FoundPeak { apex_time: seconds(apex), area })
     }
   }
@@ -164,4 +171,17 @@ test "a table of the peaks that aren't absent passes exactly" (
   rows = score.rows(Answers { peaks, last_time: seconds(last) }, perfect, rules)
   expect score.passes(rows)
   expect to_csv(rows, rules).count(",0.00,ok\n") == perfect.size
+}
+
+test "late peaks change no other peak's row, and never fail a table that passes without them" (
+  case: Case,
+) {
+  (bed, peaks, rules) = (case.bed(), case.found_peaks(), case.rules())
+  others = bed.peaks.filter(peak => not case.is_after_end(peak.id - 1))
+  (all, without) =
+    (score.rows(bed, peaks, rules), score.rows(Answers { ..bed, peaks: others }, peaks, rules))
+  expect without.all(row => row.verdict == :extra or all.has(row))
+  if score.passes(without) {
+    expect all.filter(row => not without.has(row)).all(row => row.verdict == :absent)
+  }
 }
