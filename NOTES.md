@@ -11,11 +11,12 @@ None.
 5. The same options always give the same bytes.
 6. A truth table is never left beside another run's signal or plot, or scored with another run's signal.
 7. In a score, every true peak and every found peak is in exactly one row, and no pair is further apart than the window.
-8. A table of exactly the peaks that aren't absent, with their apex times and expected areas, passes with every error 0.00.
+8. A table of exactly the peaks whose expected area isn't 0, with their apex times and those areas, passes with every error 0.00. So does that table without the late peaks.
 9. Scoring changes no file, and the order of the found rows never changes the report.
 10. For the same compounds and other options, signal.csv and truth.csv have the same bytes with `--no-plot` as without it.
 11. A run with `--no-plot` never draws a plot.
 12. A test bed as the program made it is never refused as cut short.
+13. Late peaks never change another true peak's row. A table that passes without them still passes, and they're absent.
 
 ## Other rules
 ### Making a test bed

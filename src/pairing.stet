@@ -48,6 +48,26 @@ pub fn partners(true_times: [Millis], found_times: [Millis], window: Millis) -> 
   chosen
 }
 
+// Pairs the true peaks before position `late` as if they were alone. The rest are then paired with
+// the found peaks after the last one that was taken.
+pub fn partners_in_turn(
+  true_times: [Millis],
+  late: Int,
+  found_times: [Millis],
+  window: Millis,
+) -> List<Int?> {
+  require 0 <= late <= true_times.size
+  claim result.size == true_times.size and is_increasing(result)
+  claim every i, partner in result {
+    if partner is some(j) { is_near(true_times[i], found_times, j, window) }
+  }
+
+  chosen = partners(true_times[..late], found_times, window)
+  free = if chosen.filter_map(partner => partner).max() is some(last) { last + 1 } else { 0 }
+  rest = partners(true_times[late..], found_times[free..], window)
+  chosen + rest.map(partner => partner.map(at => free + at))
+}
+
 // A later true peak always gets a later found peak, so no found peak is in two pairs.
 pub spec fn is_increasing(chosen: [Int?]) -> Bool {
   every later in 0..chosen.size {

@@ -47,15 +47,15 @@ pub fn rows(bed: Answers, found: [FoundPeak], rules: Rules) -> List<Row> uses no
   claim every row in result { is_judged(row, rules) }
   claim every row in result { is_absent_if_due(row, bed.last_time, rules) }
 
-  absent = bed.peaks.filter(peak => is_absent(peak, bed.last_time, rules))
-  present = bed.peaks.filter(peak => not is_absent(peak, bed.last_time, rules))
+  empty = bed.peaks.filter(peak => not has_area(peak, rules))
+  pairable = bed.peaks.filter(peak => has_area(peak, rules))
   proof permutation_partition(
     bed.peaks,
-    peak => not is_absent(peak, bed.last_time, rules),
-    peak => is_absent(peak, bed.last_time, rules),
+    peak => has_area(peak, rules),
+    peak => not has_area(peak, rules),
   )
 
-  (judged, left_out) = (present_rows(present, found, rules), absent_rows(absent))
+  (judged, left_out) = (pairable_rows(pairable, found, bed.last_time, rules), absent_rows(empty))
   prove every row in judged { is_absent_if_due(row, bed.last_time, rules) }
   prove every row in left_out { is_absent_if_due(row, bed.last_time, rules) }
   prove every row in judged + left_out { is_absent_if_due(row, bed.last_time, rules) }
@@ -80,10 +80,15 @@ spec fn is_among(peak: TruePeak, truths: [TruePeak]) -> Bool {
   any listed in truths { identical(listed, peak) }
 }
 
+// A peak is absent just if it has no expected area, or is late and has no partner.
 spec fn is_absent_if_due(row: Row, last_time: Seconds, rules: Rules) -> Bool {
   if row.truth is some(peak) {
-    (row.verdict == :absent) == is_absent(peak, last_time, rules)
+    (row.verdict == :absent) == (not has_area(peak, rules) or is_late_and_unpaired(row, last_time))
   }
+}
+
+spec fn is_late_and_unpaired(row: Row, last_time: Seconds) -> Bool {
+  row.truth is some(peak) and peak.is_after(last_time) and row.found is none
 }
 
 // The verdict suits the peaks that the row has, and a pair is within the window.
@@ -100,9 +105,7 @@ spec fn is_judged(row: Row, rules: Rules) -> Bool {
 
 pub fn passes(rows: [Row]) -> Bool { rows.all(row => row.verdict is :ok | :absent) }
 
-fn is_absent(peak: TruePeak, last_time: Seconds, rules: Rules) -> Bool {
-  rules.expected_area(peak) == 0.0 or peak.is_after(last_time)
-}
+fn has_area(peak: TruePeak, rules: Rules) -> Bool { rules.expected_area(peak) != 0.0 }
 
 // The sort is stable, so the extras keep their order.
 fn in_id_order(listed: [Row]) -> List<Row> {
@@ -125,9 +128,18 @@ fn absent_rows(truths: [TruePeak]) -> List<Row> {
   truths.map(peak => Row { truth: peak, found: none, verdict: :absent })
 }
 
-fn present_rows(truths: [TruePeak], found: [FoundPeak], rules: Rules) -> List<Row> {
+fn pairable_rows(
+  truths: [TruePeak],
+  found: [FoundPeak],
+  last_time: Seconds,
+  rules: Rules,
+) -> List<Row> {
   claim lists_once(result, truths, found)
-  claim every row in result { is_judged(row, rules) and row.verdict != :absent }
+  claim every row in result { is_judged(row, rules) }
+  claim every row in result {
+    (row.verdict == :absent) == is_late_and_unpaired(row, last_time)
+  }
+
   claim every row in result {
     if row.truth is some(peak) { is_among(peak, truths) }
   }
@@ -135,17 +147,27 @@ fn present_rows(truths: [TruePeak], found: [FoundPeak], rules: Rules) -> List<Ro
   paired_rows(
     truths.sorted_by(peak => (millis.nearest(peak.apex_time), rules.expected_area(peak), peak.id)),
     found.sorted_by(peak => (millis.nearest(peak.apex_time), peak.area, peak.apex_time)),
+    last_time,
     rules,
   )
 }
 
-// Both lists are in order of time.
-fn paired_rows(truths: [TruePeak], found: [FoundPeak], rules: Rules) -> List<Row> {
+// Both lists are in order of time, so the late peaks come last.
+fn paired_rows(
+  truths: [TruePeak],
+  found: [FoundPeak],
+  last_time: Seconds,
+  rules: Rules,
+) -> List<Row> {
   claim lists_once(result, truths, found)
-  claim every row in result { is_judged(row, rules) and row.verdict != :absent }
+  claim every row in result { is_judged(row, rules) }
+  claim every row in result {
+    (row.verdict == :absent) == is_late_and_unpaired(row, last_time)
+  }
 
-  partners = pairing.partners(
+  partners = pairing.partners_in_turn(
     truths.map(peak => millis.nearest(peak.apex_time)),
+    truths.count(peak => not peak.is_after(last_time)),
     found.map(peak => millis.nearest(peak.apex_time)),
     millis.nearest(rules.window),
   )
@@ -159,7 +181,7 @@ fn paired_rows(truths: [TruePeak], found: [FoundPeak], rules: Rules) -> List<Row
       listed.push(pair_row(peak, found[partner], rules))
       free = partner + 1
     } else {
-      listed.push(unpaired_row(peak, found))
+      listed.push(unpaired_row(peak, found, last_time))
     }
   }
 
@@ -172,7 +194,8 @@ fn pair_row(truth: TruePeak, found: FoundPeak, rules: Rules) -> Row {
   Row { truth, found, verdict: if is_ok { :ok } else { :off } }
 }
 
-fn unpaired_row(truth: TruePeak, found: [FoundPeak]) -> Row {
+fn unpaired_row(truth: TruePeak, found: [FoundPeak], last_time: Seconds) -> Row {
+  if truth.is_after(last_time) { return Row { truth, found: none, verdict: :absent } }
   apex = millis.nearest(truth.apex_time)
   is_merged = found.any(peak => peak.span is some(span) and span.start <= apex <= span.end)
   Row { truth, found: none, verdict: if is_merged { :merged } else { :missed } }

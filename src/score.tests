@@ -49,12 +49,19 @@ test "an error that's too large to compute is off" {
   expect verdicts(bed_of([(10.0, 1e-300, 0.0)]), [at(10.0, each(1e30, -1e30))], rules) == [:off]
 }
 
-test "a peak with no expected area, or after the last sample, is absent and never paired" {
+test "a peak with no expected area is never paired, and a late one can't take another's partner" {
   bed = bed_of([(10.0, 0.0, 0.0), (20.0, 5.0, 0.0), (90.0004, 5.0, 5.0), (90.0005, 5.0, 5.0)])
   found = [at(10.0, 0.0), at(20.0, 5.0), at(90.001, 5.0)]
   expect verdicts(bed, found) == [:absent, :ok, :ok, :absent, :extra]
   expect verdicts(bed, found, Rules { ..usual, against: :inside })
     == [:absent, :absent, :ok, :absent, :extra, :extra]
+}
+
+test "a late peak is paired within the window, and is otherwise absent and not merged" {
+  bed = bed_of([(91.0, 5.0, 2.0)])
+  wide = FoundPeak { ..at(88.0, 5.0), span: Span { start: 80_000, end: 100_000 } }
+  expect verdicts(bed, [at(89.0, 5.0)]) == [:ok] and verdicts(bed, [at(89.0, 2.0)]) == [:off]
+  expect verdicts(bed, [wide]) == [:absent, :extra]
 }
 
 test "the times and the window are rounded before they're compared" {
