@@ -380,6 +380,19 @@ test "bad input is refused, and nothing is written" with scenarios {
   })
 }
 
+test "a list or a found table that isn't UTF-8 is refused" with scenarios {
+  with_tool(() => {
+    write_odd_bed()
+    micro = [u8(0xb5)]  // This is µ in Windows-1252.
+    write_file("list.csv", concat([header, micro, ",1,1,0,1\n"]))
+    write_file("found.csv", concat(["apex_time,area,unit\n1,1,", micro]))
+    for command in ["list.csv -o new --length 3 --rate 1", "score bed found.csv"] {
+      outcome = run_command(command)
+      expect outcome.exit_code == 2 and outcome.stderr.contains("UTF-8")
+    }
+  })
+}
+
 test "the list of compounds is never overwritten" with scenarios {
   flag = each_plot_flag()
   name = each("signal.csv", "plot.svg", "truth.csv")

@@ -31,6 +31,13 @@ code=0
 [ "$code" -eq 3 ] || fail "the tied peaks gave exit code $code"
 [ "$(cat counts)" = '0 ok, 1999 off, 1 merged, 0 missed, 1 extra, 0 absent' ] || fail "$(cat counts)"
 
+# With a shorter run, half of those peaks are late, and each still gets its own found peak.
+"$PROGRAM" crowd.csv --out short --length 51.1 --rate 10 --no-plot
+started=$(date +%s)
+"$PROGRAM" score short exact.csv > report 2> counts
+[ $(($(date +%s) - started)) -lt 10 ] || fail "the late peaks took ten seconds"
+[ "$(grep -c ',0.00,ok$' report)" -eq 2000 ] || fail "a late peak's error isn't 0.00"
+
 # The report is larger than a pipe holds, so a reader that takes none of it is always noticed.
 {
   code=0
