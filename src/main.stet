@@ -224,7 +224,8 @@ fn unreadable(e: io.Error) -> Failure {
 fn read_answers(path: Path, name: Str) -> Answers {
   // Both files are read from one open folder.
   claim never uses files except [
-    lock_to_read,
+    io.Folder.open_to_read,
+    io.Folder.lock,
     io.Folder.stat,
     io.Folder.read_text,
     io.Folder.open,
