@@ -49,15 +49,8 @@ pub fn rows(bed: Answers, found: [FoundPeak], rules: Rules) -> List<Row> uses no
 
   empty = bed.peaks.filter(peak => not has_area(peak, rules))
   pairable = bed.peaks.filter(peak => has_area(peak, rules))
-  proof permutation_partition(
-    bed.peaks,
-    peak => has_area(peak, rules),
-    peak => not has_area(peak, rules),
-  )
 
   (judged, left_out) = (pairable_rows(pairable, found, bed.last_time, rules), absent_rows(empty))
-  prove every row in judged { is_absent_if_due(row, bed.last_time, rules) }
-  prove every row in left_out { is_absent_if_due(row, bed.last_time, rules) }
   prove every row in judged + left_out { is_absent_if_due(row, bed.last_time, rules) }
   in_id_order(judged + left_out)
 }
