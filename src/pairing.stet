@@ -27,7 +27,7 @@ data Plan { first: Int, choices: List<Choice> }
 // Returns the position of each true peak's found peak, if it has one. The pairing has the most
 // pairs, and then the least total of time differences. Of those that tie, it's the one whose first
 // differing pair has the earlier true peak, or else the earlier found peak.
-pub fn partners(true_times: [Millis], found_times: [Millis], window: Millis) -> List<Int?> {
+fn partners(true_times: [Millis], found_times: [Millis], window: Millis) -> List<Int?> {
   require true_times.is_sorted(), found_times.is_sorted(), window >= 0
   claim result.size == true_times.size and is_increasing(result)
   claim every i, partner in result {
