@@ -168,8 +168,12 @@ fn paired_rows(
   var listed = List<Row>(), free = 0
   for i, peak in truths {
     invariant lists_once(listed, truths[..i], found[..free])
+    invariant every row in listed { is_judged(row, rules) }
 
     if partners[i] is some(partner) {
+      // This spares the prover a long search.
+      prove (millis.nearest(peak.apex_time) - millis.nearest(found[partner].apex_time)).abs()
+        <= millis.nearest(rules.window)
       listed += extra_rows(found[free..partner])
       listed.push(pair_row(peak, found[partner], rules))
       free = partner + 1
