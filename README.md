@@ -20,12 +20,14 @@ It exits with 2 for a bad option or list of compounds, and with 1 if it can't wr
     name,retention,width,tailing,amount
     caffeine,390,5,12,1300
 
-Each peak is an exponentially modified Gaussian. `retention` is the Gaussian's center and `width` its standard deviation. `tailing` is the time constant of the tail, or 0 for none. All three are in seconds. `amount` is the area, in signal units × seconds.
+Each peak is an exponentially modified Gaussian. `retention` is the Gaussian's center and `width` its standard deviation. `tailing` is the time constant of the tail, or 0 for none. All three are in seconds, and a tailing peak's apex comes after its retention time. `amount` is the area, in signal units × seconds.
 
 ## The output
 - **signal.csv** has `time`, `signal`, and the true `baseline` that's part of that signal.
-- **truth.csv** has `id`, `name`, `apex_time`, `height` and `true_area`. The apex and the height are those of the peak by itself, above the baseline. `area_before`, `area_inside` and `area_after` divide the true area at the first and last samples.
+- **truth.csv** has `id`, `name`, `apex_time`, `height` and `true_area`. The apex and the height are those of the peak by itself, above the baseline, so the summed signal may peak a little to one side, and has no maximum at all for a shoulder. `area_before`, `area_inside` and `area_after` divide the true area at the first and last samples.
 - **plot.svg** shows the signal, the baseline, each peak shaded and numbered with its id, and the start of any tail past the end. It's left out with `--no-plot`.
+
+Each area is an integral of the peak's curve, and not a sum of samples. If a peak's width is less than the time between samples, they can add up to several times its true area. Such a peak gets a warning on standard error, and the files are still written.
 
 ## Scoring
     tmp/main score tmp/bed examples/coffee_found.csv
@@ -59,7 +61,7 @@ The report is CSV, on standard output. Each true peak has a row, in id order, an
 
 Standard error gets the count of each verdict. It exits with 0 if every row is ok or absent, and with 3 if not. It exits with 2 for a bad option, test bed or table of found peaks, and with 1 if it can't write the report.
 
-A test bed is refused if signal.csv or truth.csv is a symbolic link, or is cut short. A file counts as cut short if it doesn't end with a line end, which the found table doesn't need. So does signal.csv if it ends before the apex of a peak whose `area_inside` is over 51% of its true area. **Other damage may go unnoticed,** such as whole rows lost from truth.csv, or samples lost from the middle. Only the header and the last sample of signal.csv are read.
+A test bed is refused if signal.csv or truth.csv is a symbolic link, wherever it points, or is cut short. A file counts as cut short if it doesn't end with a line end, which the found table doesn't need. So does signal.csv if it ends before the apex of a peak whose `area_inside` is over 51% of its true area. **Other damage may go unnoticed,** such as whole rows lost from truth.csv, or samples lost from the middle. Only the header and the last sample of signal.csv are read.
 
 ## What's proved, and what's tested
 Proved, about a test bed's numbers:
