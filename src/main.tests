@@ -1,5 +1,4 @@
 // These tests run the real main on a simulated machine.
-import csv
 import file_details
 import io
 import sim
@@ -7,52 +6,11 @@ import server/scenarios {
   CommandResult, check_concurrent, read_file, remove_file, run_command, set_disk_fault, write_file,
 }
 import ./picture { Picture, Spot, tolerance }
-import ./textbook { Mix }
-
-const header = "name,retention,width,tailing,amount\n"
-const mix = "{header}late,52,1,6,30\nfirst,20,1,2,100\nsecond,24,1.5,0,40\n"
-
-fn with_tool(scene: fn()) {
-  scenarios.run(main, autostart: false, files: [("mix.csv", mix.bytes)], scene)
-}
-
-fn text_of(path: Str) -> Text { read_file(path) else panic("{path} should be there") }
-
-const outputs: List<Text> = ["signal.csv", "plot.svg", "truth.csv"]
-
-// Makes a test run both with and without the option. Add it to the end of a command.
-fn each_plot_flag() -> Str { each("", " --no-plot") }
-
-fn files_in(folder: Str) -> List<Text?> { outputs.map(name => read_file("{folder}/{name}")) }
-
-data SignalRow { time: F64, signal: F64, baseline: F64 }
-
-data TruthRow {
-  id: Int,
-  name: Text,
-  apex_time: F64,
-  height: F64,
-  true_area: F64,
-  area_before: F64,
-  area_inside: F64,
-  area_after: F64,
-}
-
-SignalRow is csv.Csv
-TruthRow is csv.Csv
-
-fn signal_in(folder: Str) -> List<SignalRow> {
-  csv.decode<SignalRow>(text_of("{folder}/signal.csv"), ',')
-}
-
-fn truth_in(folder: Str) -> List<TruthRow> {
-  csv.decode<TruthRow>(text_of("{folder}/truth.csv"), ',')
-}
-
-fn plot_in(folder: Str) -> Picture { Picture(text_of("{folder}/plot.svg")) }
+import ./end_to_end/saved { SignalLine, files_in, outputs, plot_in, signal_in, text_of, truth_in }
+import ./end_to_end/tool { Setup, each_plot_flag, header, link_in_bed, mix, with_tool }
 
 // The trapezoid rule, as software under test might apply it.
-fn area_above_baseline(samples: [SignalRow]) -> F64 {
+fn area_above_baseline(samples: [SignalLine]) -> F64 {
   var area = 0.0
   for i in 1..samples.size {
     (left, right) = (samples[i - 1], samples[i])
@@ -90,18 +48,6 @@ test "a lone peak's highest sample is at its listed apex" with scenarios {
     expect top.time.is_near(row.apex_time, 0.005)
     expect (top.signal - top.baseline).is_near(row.height, 2e-4)
   })
-}
-
-type Length = Int where 1 <= it <= 40
-type Rate = Int where 1 <= it <= 5
-
-data Setup { mix: Mix, length: Length, rate: Rate, drift: u8, seed: u64 }
-
-// Writes the files in bed/.
-fn Setup.run(self, flags: Str = "") {
-  write_file("listed.csv", textbook.to_csv(@mix))
-  options = "--length {@length} --rate {@rate} --drift {@drift} --seed {@seed}"
-  expect run_command("listed.csv -o bed {options}{flags}").exit_code == 0
 }
 
 test "every sample is the baseline plus the textbook's peaks" (setup: Setup) with scenarios {
@@ -403,10 +349,6 @@ test "the list of compounds is never overwritten" with scenarios {
 
     expect text_of(name) == mix
   })
-}
-
-fn link_in_bed(name: Str, target: Str) {
-  file_details.make_symlink_below(io.Folder.open_or_create("bed"), name, target)
 }
 
 test "links to an earlier run don't leave its truth table beside a new signal" with scenarios {
