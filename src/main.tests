@@ -6,8 +6,9 @@ import server/scenarios {
   CommandResult, check_concurrent, read_file, remove_file, run_command, set_disk_fault, write_file,
 }
 import ./picture { Picture, Spot, tolerance }
+import ./end_to_end/beds { close_bed, late_bed, odd_bed }
 import ./end_to_end/saved { SignalLine, files_in, outputs, plot_in, signal_in, text_of, truth_in }
-import ./end_to_end/tool { Setup, each_plot_flag, header, link_in_bed, mix, with_tool }
+import ./end_to_end/tool { Setup, each_plot_flag, header, link_in_bed, mix, with_tool, write_found }
 
 // The trapezoid rule, as software under test might apply it.
 fn area_above_baseline(samples: [SignalLine]) -> F64 {
@@ -229,7 +230,7 @@ test "a folder is the same one to both commands, however its path is written" wi
     + "bed"
     + each("", "/", "/.", "//.", "/./", "/./.")
   with_tool(() => {
-    write_file("found.csv", "apex_time,area\n")
+    write_found()
     expect run_command("mix.csv -o plain --length 3 --rate 1") == CommandResult {}
     expect run_command("mix.csv -o {path} --length 3 --rate 1") == CommandResult {}
     expect files_in("a/bed") == files_in("plain")
@@ -328,7 +329,7 @@ test "bad input is refused, and nothing is written" with scenarios {
 
 test "a list or a found table that isn't UTF-8 is refused" with scenarios {
   with_tool(() => {
-    write_odd_bed()
+    odd_bed.write()
     micro = [u8(0xb5)]  // This is µ in Windows-1252.
     write_file("list.csv", concat([header, micro, ",1,1,0,1\n"]))
     write_file("found.csv", concat(["apex_time,area,unit\n1,1,", micro]))
@@ -521,8 +522,8 @@ test "a peak that falls between samples gets a warning" with scenarios {
 
 test "a command line that's wrong for its command is refused" with scenarios {
   with_tool(() => {
-    write_odd_bed()
-    write_file("found.csv", "apex_time,area\n")
+    odd_bed.write()
+    write_found()
     make = "mix.csv -o new --length 5 --rate 1"
     for (arguments, message) in [
       ("mix.csv --length 5 --rate 1", "--out is needed"),
@@ -665,7 +666,7 @@ test "a test bed without its plot is scored like any other" with scenarios {
       stderr: "chromatogram: warning: peak 1 is narrower than the time between samples, so they may not add up to its area\n",
     }
 
-    write_file("found.csv", "apex_time,area\n40.5,190\n10,51\n")
+    write_found("40.5,190\n10,51\n")
     expect run_command("score quick found.csv") == scored(
       0,
       "2 ok, 0 off, 0 merged, 0 missed, 0 extra, 1 absent",
@@ -690,37 +691,7 @@ test "a test bed without its plot is scored like any other" with scenarios {
 
 test "the most pairs are made, and ties go to the earlier peak" with scenarios {
   with_tool(() => {
-    write_file(
-      "bed/truth.csv",
-      """
-        id,name,apex_time,height,true_area,area_before,area_inside,area_after
-        1,a,10,39.89422804014327,100,0,100,0
-        2,b,12,79.78845608028654,200,0,200,0
-        3,c,30,19.947114020071634,50,0,50,0
-        4,d,40,19.947114020071634,50,0,50,0
-        5,e,60,31.915382432114615,80,0,80,3.9253711417190114e-196
-        6,f,62,31.915382432114615,80,0,80,6.499095575727536e-171
-        7,g,80,398.9422804014327,1000,0,1000,7.619853024160595e-21
-
-        """,
-    )
-    write_file(
-      "bed/signal.csv",
-      """
-        time,signal,baseline
-        0,7.694598630999186e-21,0
-        10,50.69242134278088,0
-        20,1.0104542282492763e-12,0
-        30,19.947114020071634,0
-        40,19.947114020071634,0
-        50,1.0002978216435452e-20,0
-        60,36.23465975316966,0
-        70,4.0418176978461656e-13,0
-        80,398.9422804014327,0
-        90,7.69459862670642e-20,0
-
-        """,
-    )
+    close_bed.write()
     write_file(
       "found.csv",
       """
@@ -756,43 +727,10 @@ test "the most pairs are made, and ties go to the earlier peak" with scenarios {
   })
 }
 
-// Two peaks coincide, one has no area, one is at the last sample, and one is after it.
-fn write_odd_bed() {
-  write_file(
-    "bed/truth.csv",
-    """
-      id,name,apex_time,height,true_area,area_before,area_inside,area_after
-      1,big,20,179.5240261806447,900,0,900,1.012419635825298e-265
-      2,"2,4-D",20,19.947114020071634,100,0,100,1.1249107064725533e-266
-      3,blank,50,0,0,0,0,0
-      4,last,90,7.978845608028654,40,0,20,20
-      5,late,95,13.962979814050145,70,0,0.43467657280433114,69.56532342719566
-
-      """,
-  )
-  write_file(
-    "bed/signal.csv",
-    """
-      time,signal,baseline
-      0,3.84729931335321e-20,0
-      10,0.0007433597573671489,0
-      20,199.47114020071635,0
-      30,0.0007433597573671489,0
-      40,3.84729931335321e-20,0
-      50,2.765354774922208e-47,0
-      60,1.1061419099688832e-48,0
-      70,1.5389197253429271e-21,0
-      80,0.000029734398814807825,0
-      90,8.592336125303552,0
-
-      """,
-  )
-}
-
 test "coinciding peaks are told apart by area, and absent ones don't fail a score" with scenarios {
   with_tool(() => {
-    write_odd_bed()
-    write_file("found.csv", "apex_time,area\n90,40\n20.0004,100.004\n20,899.99\n")
+    odd_bed.write()
+    write_found("90,40\n20.0004,100.004\n20,899.99\n")
     expect run_command("score bed found.csv --window 0 --tolerance 0") == scored(
       0,
       "3 ok, 0 off, 0 merged, 0 missed, 0 extra, 2 absent",
@@ -810,7 +748,7 @@ test "coinciding peaks are told apart by area, and absent ones don't fail a scor
 
 test "a peak within a found one's span is merged, unless it's absent" with scenarios {
   with_tool(() => {
-    write_odd_bed()
+    odd_bed.write()
     write_file("found.csv", "start,end,apex_time,area\n20,28,23,1000\n45,55,50,12\n")
     expect run_command("score bed found.csv") == scored(
       3,
@@ -829,42 +767,10 @@ test "a peak within a found one's span is merged, unless it's absent" with scena
   })
 }
 
-// A bed whose last three peaks come after its last sample. One of those has no area.
-const late_truth = """
-  id,name,apex_time,height,true_area,area_before,area_inside,area_after
-  1,a,3,39.89422804014327,100,0.13498980316301035,99.86501009817822,9.865876450377015e-8
-  2,b,8,79.78845608028654,200,1.3322676295501878e-13,168.26894921370845,31.731050786291416
-  3,c,9.001,39.89422804014327,100,0,49.96010577860892,50.03989422139108
-  4,blank,9.5,0,0,0,0,0
-  5,d,10.5,119.68268412042981,300,0,20.042160380657425,279.95783961934256
-
-  """
-
-const late_signal = """
-  time,signal,baseline
-  0,0.8096340724088282,0.36644923121401685
-  1,6.102566715221207,0.7034700620749561
-  2,24.99132119580591,0.7942475278078761
-  3,40.67815805306019,0.7836320649875747
-  4,24.838031577257162,0.6140450697300908
-  5,6.483236229389166,0.18440799565967442
-  6,11.570085085322981,-0.11794523892108806
-  7,53.93927651106605,-0.11836277871317823
-  8,109.2659137799141,0.045943492079410654
-  9,127.12983530548006,-0.01379699873866538
-
-  """
-
-fn write_late_bed(found_rows: Str) {
-  write_file("bed/truth.csv", late_truth)
-  write_file("bed/signal.csv", late_signal)
-  write_file("found.csv", "apex_time,area\n{found_rows}")
-}
-
 test "a peak that the recording's end cuts off may be reported" with scenarios {
   with_tool(() => {
     write_file("late.csv", "{header}a,19.95,1,0,100\n")
-    write_file("found.csv", "apex_time,area\n19.9,48")
+    write_found("19.9,48")
     expect run_command("late.csv --out bed/. --length 20 --rate 10") == CommandResult {}
     expect run_command("score bed found.csv --against inside") == scored(
       0,
@@ -876,7 +782,8 @@ test "a peak that the recording's end cuts off may be reported" with scenarios {
 
 test "late peaks get only the found peaks after the others' last pair" with scenarios {
   with_tool(() => {
-    write_late_bed("3,100\n8.9,200\n")
+    late_bed.write()
+    write_found("3,100\n8.9,200\n")
     expect run_command("score bed found.csv") == scored(
       0,
       "2 ok, 0 off, 0 merged, 0 missed, 0 extra, 3 absent",
@@ -890,7 +797,7 @@ test "late peaks get only the found peaks after the others' last pair" with scen
         """,
     )
 
-    write_late_bed("3,100\n7.5,9\n8,200\n9.5,50\n")
+    write_found("3,100\n7.5,9\n8,200\n9.5,50\n")
     expect run_command("score bed found.csv") == scored(
       3,
       "2 ok, 1 off, 0 merged, 0 missed, 1 extra, 2 absent",
@@ -905,7 +812,7 @@ test "late peaks get only the found peaks after the others' last pair" with scen
         """,
     )
 
-    write_late_bed("10.2,20\n8.8,50\n")
+    write_found("10.2,20\n8.8,50\n")
     expect run_command("score bed found.csv --against inside --window 0.5") == scored(
       3,
       "2 ok, 0 off, 0 merged, 2 missed, 0 extra, 1 absent",
@@ -929,12 +836,13 @@ fn is_refused_as_cut(outcome: CommandResult, name: Str) -> Bool {
 
 test "a test bed that's cut short doesn't give a pass" with scenarios {
   (name, whole, lost_from, found_rows) = each(
-    ("signal.csv", late_signal, "3866538\n", "3,100\n8,200\n"),
-    ("signal.csv", late_signal, "6,11.57", "3,100\n"),
-    ("truth.csv", late_truth, "77015e-8", "3,100\n"),
+    ("signal.csv", late_bed.signal, "3866538\n", "3,100\n8,200\n"),
+    ("signal.csv", late_bed.signal, "6,11.57", "3,100\n"),
+    ("truth.csv", late_bed.truth, "77015e-8", "3,100\n"),
   )
   with_tool(() => {
-    write_late_bed(found_rows)
+    late_bed.write()
+    write_found(found_rows)
     write_file("bed/{name}", whole.cut_text(lost_from).0)
     expect is_refused_as_cut(run_command("score bed found.csv"), name)
   })
@@ -952,9 +860,10 @@ fn is_cut_noticed(name: Str, size: Int) -> Bool {
 }
 
 test "a file that's cut anywhere inside a line is refused" with scenarios {
-  (name, whole) = each(("signal.csv", late_signal), ("truth.csv", late_truth))
+  (name, whole) = each(("signal.csv", late_bed.signal), ("truth.csv", late_bed.truth))
   with_tool(() => {
-    write_late_bed("")
+    late_bed.write()
+    write_found()
     for size in 0..whole.size {
       if size == 0 or whole[size - 1] != '\n' { expect is_cut_noticed(name, size) }
     }
@@ -966,7 +875,7 @@ test "a signal is refused just when it has lost the apex of a peak that was most
 ) with scenarios {
   with_tool(() => {
     setup.run(flags: " --no-plot")
-    write_file("found.csv", "apex_time,area\n")
+    write_found()
     recorded = truth_in("bed").filter(row => row.area_inside > 0.51 * row.true_area)
     lines = text_of("bed/signal.csv").lines().map(line => line.size + 1)
     for i, sample in signal_in("bed") {
@@ -988,8 +897,8 @@ test "a score's bad or missing file is named, and nothing is printed" with scena
     ("bed/signal.csv", "time,signal,baseline\n", "bed/signal.csv: it doesn't end with a sample"),
   )
   with_tool(() => {
-    write_odd_bed()
-    write_file("found.csv", "apex_time,area\n")
+    odd_bed.write()
+    write_found()
     if text is some(contents) { write_file(path, contents) } else { remove_file(path) }
     outcome = run_command("score bed found.csv")
     expect outcome.exit_code == 2 and outcome.stdout == ""
@@ -1005,7 +914,7 @@ test "a score refuses a file of the bed that's a link, wherever it points" with 
       expect run_command("mix.csv -o {folder} --length 3 --rate 1") == CommandResult {}
     }
 
-    write_file("found.csv", "apex_time,area\n")
+    write_found()
     remove_file("bed/{name}")
     file_details.make_symlink_below(io.Folder.open_to_edit("."), "bed/{name}", target)
     expect run_command("score bed found.csv") == CommandResult {
@@ -1018,7 +927,7 @@ test "a score refuses a file of the bed that's a link, wherever it points" with 
 test "a score's folder and found table may be links, and so may the plot" with scenarios {
   with_tool(() => {
     expect run_command("mix.csv -o bed --length 3 --rate 1 --no-plot") == CommandResult {}
-    write_file("found.csv", "apex_time,area\n")
+    write_found()
     plain = run_command("score bed found.csv")
     file_details.make_symlink("bed", "latest")
     file_details.make_symlink("found.csv", "mine.csv")
@@ -1054,7 +963,7 @@ test "a score never mixes two runs' files" with scenarios {
     // The earlier run's peaks would all be absent, if judged by the later run's last sample.
     expect run_command("mix.csv -o bed --length 60 --rate 1") == CommandResult {}
     write_file("other.csv", "{header}other,1,1,0,5\n")
-    write_file("found.csv", "apex_time,area\n")
+    write_found()
     (scoring, making) = ("score bed found.csv", "other.csv -o bed --length 3 --rate 1")
     if each(true, false) {
       check_concurrent(scoring, making)
@@ -1071,7 +980,7 @@ test "a score reads one bed, whenever its folder is replaced" with scenarios {
     write_file("other.csv", "{header}other,1,1,0,5\n")
     expect run_command("mix.csv -o first --length 60 --rate 1 --no-plot") == CommandResult {}
     expect run_command("other.csv -o second --length 3 --rate 1 --no-plot") == CommandResult {}
-    write_file("found.csv", "apex_time,area\n")
+    write_found()
     scores = ["first", "second"].map(folder => run_command("score {folder} found.csv"))
 
     replacement.prepare()
@@ -1090,7 +999,7 @@ test "a score reads one bed, whenever its folder is replaced" with scenarios {
 
 test "a missing test bed is refused, and isn't made" with scenarios {
   with_tool(() => {
-    write_file("found.csv", "apex_time,area\n")
+    write_found()
     expect run_command("score bed found.csv") == CommandResult {
       exit_code: 2,
       stderr: "chromatogram: can't read bed/truth.csv: \"bed\": no such file or folder\n",

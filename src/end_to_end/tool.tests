@@ -16,6 +16,9 @@ pub fn with_tool(scene: fn()) {
 // Makes a test run both with and without the option. Add it to the end of a command.
 pub fn each_plot_flag() -> Str { each("", " --no-plot") }
 
+// Writes found.csv, with these rows of an apex time and an area.
+pub fn write_found(rows: Str = "") { write_file("found.csv", "apex_time,area\n{rows}") }
+
 pub fn link_in_bed(name: Str, target: Str) {
   file_details.make_symlink_below(io.Folder.open_or_create("bed"), name, target)
 }
