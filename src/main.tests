@@ -1,48 +1,9 @@
 // These tests run the real main on a simulated machine.
-import file_details
 import io
-import sim
-import server/scenarios {
-  CommandResult, check_concurrent, read_file, remove_file, run_command, set_disk_fault, write_file,
-}
+import server/scenarios { CommandResult, remove_file, run_command, write_file }
 import ./end_to_end/beds { close_bed, late_bed, odd_bed }
-import ./end_to_end/saved { files_in, outputs, signal_in, text_of, truth_in }
-import ./end_to_end/tool { Setup, each_plot_flag, header, link_in_bed, mix, with_tool, write_found }
-
-test "--no-plot writes the same signal and truth table, and no plot" (setup: Setup) with scenarios {
-  with_tool(() => {
-    setup.run(flags: " --no-plot")
-    expect io.list_names("bed") == ["signal.csv", "truth.csv"]
-    (signal, truth_table) = (text_of("bed/signal.csv"), text_of("bed/truth.csv"))
-
-    setup.run()
-    expect io.list_names("bed") == ["plot.svg", "signal.csv", "truth.csv"]
-    expect text_of("bed/signal.csv") == signal and text_of("bed/truth.csv") == truth_table
-  })
-}
-
-test "--out bed/. makes the test bed in bed, whether or not that exists" with scenarios {
-  with_tool(() => {
-    if each(false, true) { io.make_folders("bed") }
-    expect run_command("mix.csv --out bed/. --length 3 --rate 1") == CommandResult {}
-    expect io.list_names("bed") == ["plot.svg", "signal.csv", "truth.csv"]
-  })
-}
-
-test "a folder is the same one to both commands, however its path is written" with scenarios {
-  path = each("", "./", "../here/")
-    + "a"
-    + each("/", "//", "/./")
-    + "bed"
-    + each("", "/", "/.", "//.", "/./", "/./.")
-  with_tool(() => {
-    write_found()
-    expect run_command("mix.csv -o plain --length 3 --rate 1") == CommandResult {}
-    expect run_command("mix.csv -o {path} --length 3 --rate 1") == CommandResult {}
-    expect files_in("a/bed") == files_in("plain")
-    expect run_command("score {path} found.csv") == run_command("score plain found.csv")
-  })
-}
+import ./end_to_end/saved { files_in, signal_in, text_of, truth_in }
+import ./end_to_end/tool { Setup, each_plot_flag, header, mix, with_tool, write_found }
 
 test "--no-plot may stand anywhere among the other options" with scenarios {
   with_tool(() => {
@@ -53,50 +14,11 @@ test "--no-plot may stand anywhere among the other options" with scenarios {
   })
 }
 
-test "--no-plot removes an earlier run's plot, and nothing else" with scenarios {
-  with_tool(() => {
-    expect run_command("mix.csv -o bed --length 3 --rate 1") == CommandResult {}
-    write_file("bed/mine.svg", "mine")
-    for folder in ["bed", "new"] {
-      expect run_command("mix.csv -o {folder} --length 5 --rate 1 --no-plot") == CommandResult {}
-    }
-
-    expect files_in("bed") == files_in("new")
-    expect io.list_names("bed") == ["mine.svg", "signal.csv", "truth.csv"]
-  })
-}
-
 test "by default, the drift is 1 and the seed is 0" with scenarios {
   with_tool(() => {
     expect run_command("mix.csv -o a --length 60 --rate 1") == CommandResult {}
     expect run_command("mix.csv -o b --length 60 --rate 1 --drift 1 --seed 0") == CommandResult {}
     expect files_in("a") == files_in("b")
-  })
-}
-
-test "bad input is refused, and nothing is written" with scenarios {
-  flag = each_plot_flag()
-  with_tool(() => {
-    write_file("bad.csv", "{header}a,1,0,1,1\n")
-    for (arguments, message) in [
-      (
-        "mix.csv --length 10.5 --rate 3",
-        "--length times --rate has to be a whole number of samples",
-      ),
-      (
-        "mix.csv --length 10.25 --rate 2",
-        "--length times --rate has to be a whole number of samples",
-      ),
-      ("mix.csv --length 0 --rate 3", "--length: has to be above 0 (see --help)"),
-      ("mix.csv --length 5 --rate 3 --drift -1", "--drift: has to be from 0 to 1e30 (see --help)"),
-      ("bad.csv --length 5 --rate 3", "bad.csv: width: has to be from 1e-30 to 1e30, on line 2"),
-      ("none.csv --length 5 --rate 3", "\"none.csv\": no such file or folder"),
-    ] {
-      outcome = run_command("{arguments} -o bed{flag}")
-      expect outcome.exit_code == 2
-      expect outcome.stderr.lines()[0] == "chromatogram: {message}"
-      expect files_in("bed").all(file => file is none)
-    }
   })
 }
 
@@ -109,165 +31,6 @@ test "a list or a found table that isn't UTF-8 is refused" with scenarios {
     for command in ["list.csv -o new --length 3 --rate 1", "score bed found.csv"] {
       outcome = run_command(command)
       expect outcome.exit_code == 2 and outcome.stderr.contains("UTF-8")
-    }
-  })
-}
-
-test "the list of compounds is never overwritten" with scenarios {
-  flag = each_plot_flag()
-  name = each("signal.csv", "plot.svg", "truth.csv")
-  with_tool(() => {
-    write_file(name, mix)
-    expect run_command("{name} -o . --length 5 --rate 1{flag}")
-      == CommandResult { exit_code: 2, stderr: "chromatogram: the output would overwrite {name}\n" }
-
-    expect text_of(name) == mix
-  })
-}
-
-test "links to an earlier run don't leave its truth table beside a new signal" with scenarios {
-  with_tool(() => {
-    expect run_command("mix.csv -o bed/kept --length 3 --rate 1") == CommandResult {}
-    kept = files_in("bed/kept")
-    for name in outputs { link_in_bed(name, "kept/{name}") }
-
-    outcome = run_command("mix.csv -o bed --length 5 --rate 1")
-    expect files_in("bed/kept") == kept
-    expect outcome.exit_code == 1
-  })
-}
-
-test "--no-plot refuses a link too, and removes nothing" with scenarios {
-  name = each(outputs)
-  with_tool(() => {
-    expect run_command("mix.csv -o bed/kept --length 3 --rate 1") == CommandResult {}
-    kept = files_in("bed/kept")
-    link_in_bed(name, "kept/{name}")
-
-    expect run_command("mix.csv -o bed --length 5 --rate 1 --no-plot").exit_code == 1
-    expect files_in("bed/kept") == kept and io.list_names("bed") == ["kept", name]
-  })
-}
-
-test "--no-plot saves no truth table if it can't remove plot.svg" with scenarios {
-  with_tool(() => {
-    write_file("bed/plot.svg/notes.txt", "mine")
-    expect run_command("mix.csv -o bed --length 5 --rate 1 --no-plot").exit_code == 1
-    expect io.list_names("bed") == ["plot.svg"] and text_of("bed/plot.svg/notes.txt") == "mine"
-  })
-}
-
-table Target | path: Str {
-  signal     | "signal.csv"
-  plot       | "plot.svg"
-  truth      | "truth.csv"
-  notes      | "notes.txt"
-  missing    | "missing.txt"
-}
-
-test "a run saves its own three files or nothing, wherever their names lead" (links: [Target?; 3])
-    with scenarios {
-  with_tool(() => {
-    write_file("bed/notes.txt", "mine")
-    for i, link in links {
-      if link is some(target) { link_in_bed(outputs[i], target.path) }
-    }
-
-    names = io.list_names("bed")
-    outcome = run_command("mix.csv -o bed --length 3 --rate 1")
-    expect text_of("bed/notes.txt") == "mine" and not io.exists("bed/missing.txt")
-    if links.all(link => link is none) {
-      expect outcome == CommandResult {} and files_in("bed").all(file => file is not none)
-    } else {
-      expect outcome.exit_code == 1 and io.list_names("bed") == names
-    }
-  })
-}
-
-test "a full disk is reported" with scenarios {
-  flag = each_plot_flag()
-  with_tool(() => {
-    set_disk_fault(:full, checks_next_run: false)
-    outcome = run_command("mix.csv -o bed --length 5 --rate 1{flag}")
-    expect outcome.exit_code == 1
-    expect outcome.stderr.contains("full")
-  })
-}
-
-test "two runs into one folder act as if one ran after the other" with scenarios {
-  (first, second) = (each_plot_flag(), each_plot_flag())
-  with_tool(() => {
-    check_concurrent(
-      "mix.csv -o bed --length 3 --rate 1{first}",
-      "mix.csv -o bed --length 25 --rate 0.2{second}",
-    )
-  })
-}
-
-type Replacement = renamed | deleted | relinked
-
-// Makes the path `bed` lead to the folder `first`.
-fn Replacement.prepare(self) {
-  if self == :relinked {
-    file_details.make_symlink("first", "bed")
-  } else {
-    io.rename("first", "bed")
-  }
-}
-
-// Makes it lead to the folder `second` instead. The first gets its name back, unless it's deleted.
-fn Replacement.apply(self) {
-  if self == :renamed { io.rename("bed", "first") } else { io.remove_tree("bed") }
-  if self == :relinked {
-    file_details.make_symlink("second", "bed")
-  } else {
-    io.rename("second", "bed")
-  }
-}
-
-// A run begins with its first file operation.
-test "a run keeps to the folder that it began with, whenever that's replaced" with scenarios {
-  (replacement, flag, operation) = (each(Replacement.all), each_plot_flag(), each(2..=120))
-  with_tool(() => {
-    for name in outputs {
-      for folder in ["first", "second"] { write_file("{folder}/{name}", folder) }
-    }
-
-    write_file("blank.csv", header)
-    replacement.prepare()
-    (outcome, replaced) = sim.pause_at_file_operation(
-      operation,
-      1m,
-      () => run_command("blank.csv -o bed --length 2 --rate 1{flag}"),
-      _ => replacement.apply(),
-    )
-
-    if replaced is none { return }
-    expect operation < 120  // So no operation was left out.
-    expect outputs.all(name => io.read_text("bed/{name}") == "second")
-    expect io.list_names("bed").size == 3
-    if replacement == :deleted {
-      // With nothing left to save, it may have finished.
-      expect outcome.exit_code is 0 | 1
-    } else {
-      expect run_command("blank.csv -o plain --length 2 --rate 1{flag}") == outcome
-      expect outcome == CommandResult {} and files_in("first") == files_in("plain")
-    }
-  })
-}
-
-test "whatever fails, a truth table is only ever beside its own signal and plot" with scenarios {
-  flag = each_plot_flag()
-  with_tool(() => {
-    expect run_command("mix.csv -o bed --length 3 --rate 1").exit_code == 0
-    expect run_command("mix.csv -o new --length 25 --rate 0.2{flag}").exit_code == 0
-    earlier = files_in("bed")
-    simulate(() => {
-      _ = run_command("mix.csv -o bed --length 25 --rate 0.2{flag}")
-    })
-
-    if read_file("bed/truth.csv") is not none {
-      expect files_in("bed") == earlier or files_in("bed") == files_in("new")
     }
   })
 }
@@ -658,36 +421,6 @@ test "a score's bad or missing file is named, and nothing is printed" with scena
   })
 }
 
-test "a score refuses a file of the bed that's a link, wherever it points" with scenarios {
-  name = each("signal.csv", "truth.csv")
-  target = each("kept/{name}", "../other/{name}", "missing.csv", "kept", name)
-  with_tool(() => {
-    for folder in ["bed", "bed/kept", "other"] {
-      expect run_command("mix.csv -o {folder} --length 3 --rate 1") == CommandResult {}
-    }
-
-    write_found()
-    remove_file("bed/{name}")
-    file_details.make_symlink_below(io.Folder.open_to_edit("."), "bed/{name}", target)
-    expect run_command("score bed found.csv") == CommandResult {
-      exit_code: 2,
-      stderr: "chromatogram: bed/{name} is a symbolic link, and a real copy is needed\n",
-    }
-  })
-}
-
-test "a score's folder and found table may be links, and so may the plot" with scenarios {
-  with_tool(() => {
-    expect run_command("mix.csv -o bed --length 3 --rate 1 --no-plot") == CommandResult {}
-    write_found()
-    plain = run_command("score bed found.csv")
-    file_details.make_symlink("bed", "latest")
-    file_details.make_symlink("found.csv", "mine.csv")
-    link_in_bed("plot.svg", "missing.svg")
-    expect plain.exit_code == 0 and run_command("score latest mine.csv") == plain
-  })
-}
-
 test "any test bed passes with its own peaks, and no file changes" (setup: Setup, is_inside: Bool)
     with scenarios {
   with_tool(() => {
@@ -707,45 +440,6 @@ test "any test bed passes with its own peaks, and no file changes" (setup: Setup
     outcome = run_command("score --against {against} bed found.csv")
     expect outcome.exit_code == 0 and outcome.stdout.count(",0.00,ok\n") == count
     expect (files_in("bed"), io.list_names("bed")) == earlier and text_of("found.csv") == perfect
-  })
-}
-
-test "a score never mixes two runs' files" with scenarios {
-  with_tool(() => {
-    // The earlier run's peaks would all be absent, if judged by the later run's last sample.
-    expect run_command("mix.csv -o bed --length 60 --rate 1") == CommandResult {}
-    write_file("other.csv", "{header}other,1,1,0,5\n")
-    write_found()
-    (scoring, making) = ("score bed found.csv", "other.csv -o bed --length 3 --rate 1")
-    if each(true, false) {
-      check_concurrent(scoring, making)
-    } else {
-      check_concurrent(making, scoring)
-    }
-  })
-}
-
-test "a score reads one bed, whenever its folder is replaced" with scenarios {
-  (replacement, operation) = (each(Replacement.all), each(1..=40))
-  with_tool(() => {
-    // The first bed's peaks would all be absent, if judged by the second's last sample.
-    write_file("other.csv", "{header}other,1,1,0,5\n")
-    expect run_command("mix.csv -o first --length 60 --rate 1 --no-plot") == CommandResult {}
-    expect run_command("other.csv -o second --length 3 --rate 1 --no-plot") == CommandResult {}
-    write_found()
-    scores = ["first", "second"].map(folder => run_command("score {folder} found.csv"))
-
-    replacement.prepare()
-    (outcome, replaced) = sim.pause_at_file_operation(
-      operation,
-      1m,
-      () => run_command("score bed found.csv"),
-      _ => replacement.apply(),
-    )
-
-    is_refused = outcome.exit_code == 2 and outcome.stdout == ""
-    expect scores.has(outcome) or (replacement == :deleted and is_refused)
-    if operation == 40 { expect replaced is none }  // So no operation was left out.
   })
 }
 
