@@ -3,53 +3,30 @@ import file_details
 import io
 import server/scenarios { CommandResult, remove_file, run_command, write_file }
 import ./saved { files_in, outputs, text_of }
-import ./tool { link_in_bed, with_tool, write_found }
+import ./tool { each_plot_flag, link_in_bed, with_tool, write_found }
 
-test "links to an earlier run don't leave its truth table beside a new signal" with scenarios {
+// Chooses where one of a run's files leads, if it's a link. That may be an earlier run's file,
+// another of this run's, one of the user's or nothing at all.
+fn each_target(name: Str) -> Text? {
+  each(none, some("kept/{name}"), "signal.csv", "plot.svg", "truth.csv", "notes.txt", "missing.txt")
+}
+
+test "a run saves its own files or changes nothing, wherever their names lead" with scenarios {
+  (targets, flag) = (outputs.map(name => each_target(name)), each_plot_flag())
   with_tool(() => {
     expect run_command("mix.csv -o bed/kept --length 3 --rate 1") == CommandResult {}
-    kept = files_in("bed/kept")
-    for name in outputs { link_in_bed(name, "kept/{name}") }
-
-    outcome = run_command("mix.csv -o bed --length 5 --rate 1")
-    expect files_in("bed/kept") == kept
-    expect outcome.exit_code == 1
-  })
-}
-
-test "--no-plot refuses a link too, and removes nothing" with scenarios {
-  name = each(outputs)
-  with_tool(() => {
-    expect run_command("mix.csv -o bed/kept --length 3 --rate 1") == CommandResult {}
-    kept = files_in("bed/kept")
-    link_in_bed(name, "kept/{name}")
-
-    expect run_command("mix.csv -o bed --length 5 --rate 1 --no-plot").exit_code == 1
-    expect files_in("bed/kept") == kept and io.list_names("bed") == ["kept", name]
-  })
-}
-
-table Target | path: Str {
-  signal     | "signal.csv"
-  plot       | "plot.svg"
-  truth      | "truth.csv"
-  notes      | "notes.txt"
-  missing    | "missing.txt"
-}
-
-test "a run saves its own three files or nothing, wherever their names lead" (links: [Target?; 3])
-    with scenarios {
-  with_tool(() => {
     write_file("bed/notes.txt", "mine")
-    for i, link in links {
-      if link is some(target) { link_in_bed(outputs[i], target.path) }
+    for i, name in outputs {
+      if targets[i] is some(target) { link_in_bed(name, target) }
     }
 
-    names = io.list_names("bed")
-    outcome = run_command("mix.csv -o bed --length 3 --rate 1")
+    (kept, names) = (files_in("bed/kept"), io.list_names("bed"))
+    outcome = run_command("mix.csv -o bed --length 5 --rate 1{flag}")
+    expect files_in("bed/kept") == kept
     expect text_of("bed/notes.txt") == "mine" and not io.exists("bed/missing.txt")
-    if links.all(link => link is none) {
-      expect outcome == CommandResult {} and files_in("bed").all(file => file is not none)
+    if targets.all(target => target is none) {
+      expect outcome == CommandResult {}
+      expect files_in("bed").map(file => file is not none) == [true, flag == "", true]
     } else {
       expect outcome.exit_code == 1 and io.list_names("bed") == names
     }
