@@ -2,7 +2,7 @@
 import io
 import server/scenarios { CommandResult, read_file, run_command, set_disk_fault, write_file }
 import ./saved { files_in, text_of }
-import ./tool { Setup, each_plot_flag, header, mix, with_tool, write_found }
+import ./tool { Setup, each_plot_flag, with_tool, write_found }
 
 test "--out bed/. makes the test bed in bed, whether or not that exists" with scenarios {
   with_tool(() => {
@@ -57,44 +57,6 @@ test "--no-plot saves no truth table if it can't remove plot.svg" with scenarios
     write_file("bed/plot.svg/notes.txt", "mine")
     expect run_command("mix.csv -o bed --length 5 --rate 1 --no-plot").exit_code == 1
     expect io.list_names("bed") == ["plot.svg"] and text_of("bed/plot.svg/notes.txt") == "mine"
-  })
-}
-
-test "bad input is refused, and nothing is written" with scenarios {
-  flag = each_plot_flag()
-  with_tool(() => {
-    write_file("bad.csv", "{header}a,1,0,1,1\n")
-    for (arguments, message) in [
-      (
-        "mix.csv --length 10.5 --rate 3",
-        "--length times --rate has to be a whole number of samples",
-      ),
-      (
-        "mix.csv --length 10.25 --rate 2",
-        "--length times --rate has to be a whole number of samples",
-      ),
-      ("mix.csv --length 0 --rate 3", "--length: has to be above 0 (see --help)"),
-      ("mix.csv --length 5 --rate 3 --drift -1", "--drift: has to be from 0 to 1e30 (see --help)"),
-      ("bad.csv --length 5 --rate 3", "bad.csv: width: has to be from 1e-30 to 1e30, on line 2"),
-      ("none.csv --length 5 --rate 3", "\"none.csv\": no such file or folder"),
-    ] {
-      outcome = run_command("{arguments} -o bed{flag}")
-      expect outcome.exit_code == 2
-      expect outcome.stderr.lines()[0] == "chromatogram: {message}"
-      expect files_in("bed").all(file => file is none)
-    }
-  })
-}
-
-test "the list of compounds is never overwritten" with scenarios {
-  flag = each_plot_flag()
-  name = each("signal.csv", "plot.svg", "truth.csv")
-  with_tool(() => {
-    write_file(name, mix)
-    expect run_command("{name} -o . --length 5 --rate 1{flag}")
-      == CommandResult { exit_code: 2, stderr: "chromatogram: the output would overwrite {name}\n" }
-
-    expect text_of(name) == mix
   })
 }
 

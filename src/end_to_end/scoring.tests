@@ -108,15 +108,6 @@ test "a test bed without its plot is scored like any other" with scenarios {
 
         """,
     )
-
-    write_file("blank.csv", "apex_time,area,start,end\n10,51,9,11\n40.5,190,,\n")
-    for (table_path, message) in [
-      ("blank.csv", "blank.csv: start: is empty, but must be a number, on line 3"),
-      ("quick/plot.svg", "\"quick/plot.svg\": no such file or folder"),
-    ] {
-      expect run_command("score quick {table_path}")
-        == CommandResult { exit_code: 2, stderr: "chromatogram: {message}\n" }
-    }
   })
 }
 

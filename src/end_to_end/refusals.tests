@@ -1,9 +1,60 @@
-// A score whose test bed or found table is missing, bad or cut short.
+// Input that a command refuses, because it's missing, bad or cut short.
 import io
 import server/scenarios { CommandResult, remove_file, run_command, write_file }
 import ./beds { late_bed, odd_bed }
-import ./saved { signal_in, text_of, truth_in }
-import ./tool { Setup, header, with_tool, write_found }
+import ./saved { files_in, signal_in, text_of, truth_in }
+import ./tool { Setup, each_plot_flag, header, mix, with_tool, write_found }
+
+test "bad input is refused, and nothing is written" with scenarios {
+  flag = each_plot_flag()
+  with_tool(() => {
+    write_file("bad.csv", "{header}a,1,0,1,1\n")
+    for (arguments, message) in [
+      (
+        "mix.csv --length 10.5 --rate 3",
+        "--length times --rate has to be a whole number of samples",
+      ),
+      (
+        "mix.csv --length 10.25 --rate 2",
+        "--length times --rate has to be a whole number of samples",
+      ),
+      ("mix.csv --length 0 --rate 3", "--length: has to be above 0 (see --help)"),
+      ("mix.csv --length 5 --rate 3 --drift -1", "--drift: has to be from 0 to 1e30 (see --help)"),
+      ("bad.csv --length 5 --rate 3", "bad.csv: width: has to be from 1e-30 to 1e30, on line 2"),
+      ("none.csv --length 5 --rate 3", "\"none.csv\": no such file or folder"),
+    ] {
+      outcome = run_command("{arguments} -o bed{flag}")
+      expect outcome.exit_code == 2
+      expect outcome.stderr.lines()[0] == "chromatogram: {message}"
+      expect files_in("bed").all(file => file is none)
+    }
+  })
+}
+
+test "the list of compounds is never overwritten" with scenarios {
+  flag = each_plot_flag()
+  name = each("signal.csv", "plot.svg", "truth.csv")
+  with_tool(() => {
+    write_file(name, mix)
+    expect run_command("{name} -o . --length 5 --rate 1{flag}")
+      == CommandResult { exit_code: 2, stderr: "chromatogram: the output would overwrite {name}\n" }
+
+    expect text_of(name) == mix
+  })
+}
+
+test "a list or a found table that isn't UTF-8 is refused" with scenarios {
+  with_tool(() => {
+    odd_bed.write()
+    micro = [u8(0xb5)]  // This is µ in Windows-1252.
+    write_file("list.csv", concat([header, micro, ",1,1,0,1\n"]))
+    write_file("found.csv", concat(["apex_time,area,unit\n1,1,", micro]))
+    for command in ["list.csv -o new --length 3 --rate 1", "score bed found.csv"] {
+      outcome = run_command(command)
+      expect outcome.exit_code == 2 and outcome.stderr.contains("UTF-8")
+    }
+  })
+}
 
 test "a missing test bed is refused, and isn't made" with scenarios {
   with_tool(() => {
@@ -38,16 +89,16 @@ test "a score's bad or missing file is named, and nothing is printed" with scena
   })
 }
 
-test "a list or a found table that isn't UTF-8 is refused" with scenarios {
+test "a found table that's refused is named, with just the reason" with scenarios {
+  (path, message) = each(
+    ("blank.csv", "blank.csv: start: is empty, but must be a number, on line 3"),
+    ("bed/plot.svg", "\"bed/plot.svg\": no such file or folder"),
+  )
   with_tool(() => {
     odd_bed.write()
-    micro = [u8(0xb5)]  // This is µ in Windows-1252.
-    write_file("list.csv", concat([header, micro, ",1,1,0,1\n"]))
-    write_file("found.csv", concat(["apex_time,area,unit\n1,1,", micro]))
-    for command in ["list.csv -o new --length 3 --rate 1", "score bed found.csv"] {
-      outcome = run_command(command)
-      expect outcome.exit_code == 2 and outcome.stderr.contains("UTF-8")
-    }
+    write_file("blank.csv", "apex_time,area,start,end\n10,51,9,11\n40.5,190,,\n")
+    expect run_command("score bed {path}")
+      == CommandResult { exit_code: 2, stderr: "chromatogram: {message}\n" }
   })
 }
 
