@@ -67,12 +67,28 @@ test "after an option, score is a list of compounds" with scenarios {
 
 test "the help gives both commands" with scenarios {
   with_tool(() => {
-    for arguments in ["--help", "-h", "score --help"] {
-      outcome = run_command(arguments)
-      expect outcome.exit_code == 0
-      expect outcome.stdout.contains("chromatogram [options] COMPOUNDS")
-      expect outcome.stdout.contains("--no-plot")
-      expect outcome.stdout.contains("chromatogram score FOLDER FOUND.csv")
+    expect run_command(each("--help", "-h", "score --help")) == CommandResult {
+      stdout: """
+        usage: chromatogram [options] COMPOUNDS
+        Makes a chromatogram whose true peak areas are known.
+          COMPOUNDS         a CSV with the columns name, retention, width, tailing and amount
+          -o, --out FOLDER  the folder for signal.csv, plot.svg and truth.csv (required)
+          --length SECONDS  the run length, in seconds (required)
+          --rate HZ         samples per second (required)
+          --drift LEVEL     how far the baseline may wander from 0, in signal units (1 by default)
+          --seed N          chooses the baseline's course (0 by default)
+          --no-plot         don't draw the plot, and remove any earlier plot.svg from the folder
+          -h, --help
+
+        usage: chromatogram score FOLDER FOUND.csv [options]
+        Scores a table of found peaks against a test bed's truth table.
+          FOLDER                  a test bed that this program made
+          FOUND.csv               a CSV with the columns apex_time and area, and maybe start and end
+          --window SECONDS        how far a found apex may be from a true one (2 by default)
+          --tolerance PERCENT     how far a found area may be from the expected one (5 by default)
+          --against whole|inside  expect the true area, or the area inside the recording (whole by default)
+
+        """,
     }
   })
 }

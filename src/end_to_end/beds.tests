@@ -92,3 +92,32 @@ pub const late_bed = Bed {
 
     """,
 }
+
+// The one peak is so small that an error can overflow. The lines end with CR LF.
+pub const faint_bed = Bed {
+  truth: """
+    id,name,apex_time,height,true_area,area_before,area_inside,area_after\r
+    1,trace,1,3.989422804014327e-301,1e-300,1.5865525393145707e-301,6.826894921370859e-301,1.5865525393145707e-301\r
+
+    """,
+  signal: """
+    time,signal,baseline\r
+    0,2.4197072451914337e-301,0\r
+    1,3.989422804014327e-301,0\r
+    2,2.4197072451914337e-301,0\r
+
+    """,
+}
+
+// The signal lacks a column.
+pub const misheaded_bed = Bed {
+  truth: """
+    id,name,apex_time,height,true_area,area_before,area_inside,area_after
+
+    """,
+  signal: """
+    time,signal
+    0,0
+
+    """,
+}

@@ -1,7 +1,7 @@
 // Input that a command refuses, because it's missing, bad or cut short.
 import io
 import server/scenarios { CommandResult, remove_file, run_command, write_file }
-import ./beds { late_bed, odd_bed }
+import ./beds { late_bed, misheaded_bed, odd_bed }
 import ./saved { files_in, signal_in, text_of, truth_in }
 import ./tool { Setup, each_plot_flag, header, mix, with_tool, write_found }
 
@@ -28,6 +28,18 @@ test "bad input is refused, and nothing is written" with scenarios {
       expect outcome.stderr.lines()[0] == "chromatogram: {message}"
       expect files_in("bed").all(file => file is none)
     }
+  })
+}
+
+test "an --out that's a file is refused, but a bad list is reported ahead of it" with scenarios {
+  (list, exit_code, reason) =
+    each(("mix.csv", 1, "isn't a folder"), ("bad.csv", 2, "bad.csv: width"))
+  with_tool(() => {
+    write_file("bad.csv", "{header}a,2,0,0,10\n")
+    write_file("notes.txt", "mine\n")
+    outcome = run_command("{list} --out notes.txt --length 5 --rate 1")
+    expect outcome.exit_code == exit_code and outcome.stdout == ""
+    expect outcome.stderr.contains(reason) and text_of("notes.txt") == "mine\n"
   })
 }
 
@@ -86,6 +98,16 @@ test "a score's bad or missing file is named, and nothing is printed" with scena
     outcome = run_command("score bed found.csv")
     expect outcome.exit_code == 2 and outcome.stdout == ""
     expect outcome.stderr.starts_with("chromatogram: {message}")
+  })
+}
+
+test "a bad test bed is reported ahead of a missing found table" with scenarios {
+  with_tool(() => {
+    misheaded_bed.write()
+    expect run_command("score bed missing.csv") == CommandResult {
+      exit_code: 2,
+      stderr: "chromatogram: bed/signal.csv: the header isn't time,signal,baseline\n",
+    }
   })
 }
 

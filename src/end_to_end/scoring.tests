@@ -1,7 +1,7 @@
 // A score's report, its counts and its exit code.
 import io
 import server/scenarios { CommandResult, run_command, write_file }
-import ./beds { close_bed, late_bed, odd_bed }
+import ./beds { close_bed, faint_bed, late_bed, odd_bed }
 import ./saved { files_in, text_of, truth_in }
 import ./tool { Setup, each_plot_flag, header, with_tool, write_found }
 
@@ -164,6 +164,49 @@ test "coinciding peaks are told apart by area, and absent ones don't fail a scor
         5,late,95,,70,,,absent
 
         """,
+    )
+  })
+}
+
+test "twins go by id, and times by the millisecond, even below 0 or on a half" with scenarios {
+  with_tool(() => {
+    write_file(
+      "score",
+      """
+        amount, note, name, retention, width, tailing
+        800,x,half,30.0005,1,0
+
+        30,x,z,20,1,0
+        30,x,y,20,1,0
+        80,x,edge,0,1,0
+
+        """,
+    )
+    expect run_command("-o bed score --length 50 --rate 2 --drift 0") == CommandResult {}
+
+    write_found("30.002,801\n20,30\n-0.001,38\n")
+    expect run_command("score --against inside bed found.csv --window 0.001") == scored(
+      3,
+      "3 ok, 0 off, 0 merged, 1 missed, 0 extra, 0 absent",
+      """
+        1,edge,0,-0.001,40,38,-5.00,ok
+        2,z,20,20,30,30,0.00,ok
+        3,y,20,,30,,,missed
+        4,half,30.0005,30.002,800,801,0.13,ok
+
+        """,
+    )
+  })
+}
+
+test "an error that overflows is off at any tolerance, in a bed with CR LF" with scenarios {
+  with_tool(() => {
+    faint_bed.write()
+    write_found("1,1e30\r\n")
+    expect run_command("score bed found.csv --tolerance 1e6") == scored(
+      3,
+      "0 ok, 1 off, 0 merged, 0 missed, 0 extra, 0 absent",
+      "1,trace,1,1,1e-300,1e+30,inf,off\n",
     )
   })
 }
