@@ -1,9 +1,6 @@
-const header = "name,retention,width,tailing,amount\n"
+import ./user_csv { problem_with }
 
-fn problem_with(text: Str) -> Text {
-  _ = parse(text) catch e { return "{e}" }
-  "no problem"
-}
+const header = "name,retention,width,tailing,amount\n"
 
 test "each row is a compound" {
   expect parse("{header}caffeine,60,1.5,2,100\r\n\"2,4-D\", 0, 1e-3, 0, 0\n") == [
@@ -76,7 +73,7 @@ test "the layout of a list doesn't change its compounds" (
 test "one of the five columns can't be given twice" {
   heading = each("name", "retention", "width", "tailing", "amount")
   written = each("{heading}", " {heading} ", " \"{heading}\"")
-  expect problem_with("{written},{header}9,a,1,2,3,4\n") != "no problem"
+  expect problem_with(parse, "{written},{header}9,a,1,2,3,4\n") != "no problem"
 }
 
 test "a blank run has only the header" { expect parse(header).is_empty() }
@@ -92,7 +89,7 @@ test "a bad row is refused, with its line and column" {
     ("a\u{1}b,1,1,1,1", "name: can't have control characters"),
     ("a\u{ffff}b,1,1,1,1", "name: can't have control characters"),
   )
-  expect problem_with("{header}good,1,1,1,1\n{row}\n") == "{problem}, on line 3"
+  expect problem_with(parse, "{header}good,1,1,1,1\n{row}\n") == "{problem}, on line 3"
 }
 
 test "a missing column or cell is refused" {

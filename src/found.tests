@@ -1,7 +1,4 @@
-fn problem_with(text: Str) -> Text {
-  _ = parse(text) catch e { return "{e}" }
-  "no problem"
-}
+import ./user_csv { problem_with }
 
 test "each row is a peak, and may have a span" {
   expect parse("apex_time,area\n49.2,2.6e2\n-1e30,1e30\n")
@@ -36,7 +33,7 @@ test "a bad row is refused, with its line" {
     ("1,1,1,", "end: is empty, but must be a number"),
     ("1,1,1.001,1", "the start is after the end"),
   )
-  expect problem_with("apex_time,area,start,end\n1,1,1,1\n{row}\n") == "{problem}, on line 3"
+  expect problem_with(parse, "apex_time,area,start,end\n1,1,1,1\n{row}\n") == "{problem}, on line 3"
 }
 
 test "a missing column is refused, even with no rows" {
@@ -47,7 +44,7 @@ test "a missing column is refused, even with no rows" {
     ("apex_time,area,start", "end"),
     ("apex_time,area,end", "start"),
   )
-  expect problem_with(header).starts_with("{missing}: ")
+  expect problem_with(parse, header).starts_with("{missing}: ")
 }
 
 test "one of the four columns can't be given twice" {
