@@ -1,22 +1,7 @@
 #!/bin/sh
-# Tests the output and exit codes of the built program, $PROGRAM. It runs in an empty folder.
+# Makes test beds with the built program, $PROGRAM, and checks their bytes and its exit codes.
 set -eu
-
-# Runs a command, saves what it prints in the files out and err, and checks its exit code.
-expect_exit() {
-  expected_code=$1
-  shift
-  code=0
-  "$@" > out 2> err || code=$?
-  if [ "$code" != "$expected_code" ]; then
-    echo "$*: expected exit code $expected_code, but got $code: $(cat err)"
-    exit 1
-  fi
-}
-
-expect_text() {
-  grep -qF -- "$2" "$1" || { echo "expected '$2' in $1, but got: $(cat "$1")"; exit 1; }
-}
+. "$(dirname "$0")/helpers.sh"
 
 cat > mix.csv <<'END'
 name,retention,width,tailing,amount
@@ -47,12 +32,6 @@ expect_exit 2 "$PROGRAM" missing.csv --out c --length 60 --rate 10
 expect_text err 'no such file or folder'
 
 expect_exit 1 "$PROGRAM" mix.csv --out mix.csv --length 60 --rate 10
-
-# A file that's a link out of the bed is refused, with no advice on the program's own limits.
-echo apex_time,area > found.csv
-ln -sf ../a/bed/truth.csv b/truth.csv
-expect_exit 2 "$PROGRAM" score b found.csv
-echo 'chromatogram: b/truth.csv is a symbolic link, and a real copy is needed' | diff - err
 
 expect_exit 0 "$PROGRAM" --help
 expect_text out usage

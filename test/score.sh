@@ -1,8 +1,22 @@
 #!/bin/sh
-# Scores 2,000 crowded peaks with the built program, and checks what happens if output is lost.
+# Scores 2,000 crowded peaks with the built program, and tries lost output and a real link.
 set -eu
+. "$(dirname "$0")/helpers.sh"
 
-fail() { echo "$1"; exit 1; }
+# Takes an exit code and a score's arguments. The score has to take less than ten seconds.
+expect_quick_score() {
+  score_code=$1
+  shift
+  started=$(date +%s)
+  expect_exit "$score_code" "$PROGRAM" score "$@"
+  [ $(($(date +%s) - started)) -lt 10 ] || fail "score $*: it took ten seconds"
+}
+
+expect_exact_score() {
+  expect_quick_score 0 "$1" exact.csv
+  expect_err '2000 ok, 0 off, 0 merged, 0 missed, 0 extra, 0 absent'
+  [ "$(grep -c ',0.00,ok$' out)" -eq 2000 ] || fail "an error in $1 isn't 0.00"
+}
 
 # Every apex is within 2 s of every other, so any true peak could go with any found one.
 awk 'BEGIN {
@@ -12,11 +26,7 @@ awk 'BEGIN {
 "$PROGRAM" crowd.csv --out bed --length 100 --rate 10
 
 awk -F, 'BEGIN { print "apex_time,area" } NR > 1 { print $3 "," $5 }' bed/truth.csv > exact.csv
-started=$(date +%s)
-"$PROGRAM" score bed exact.csv > report 2> counts
-[ $(($(date +%s) - started)) -lt 10 ] || fail "the exact peaks took ten seconds"
-[ "$(cat counts)" = '2000 ok, 0 off, 0 merged, 0 missed, 0 extra, 0 absent' ] || fail "$(cat counts)"
-[ "$(grep -c ',0.00,ok$' report)" -eq 2000 ] || fail "an error isn't 0.00"
+expect_exact_score bed
 
 # Here nearly every pairing ties, and one found peak is left over.
 awk 'BEGIN {
@@ -24,30 +34,30 @@ awk 'BEGIN {
   for (i = 0; i < 1999; i++) print "51,-" i ",0,1e30"
   print "-1e30,1,0,0"
 }' > tied.csv
-started=$(date +%s)
-code=0
-"$PROGRAM" score --window 1e6 bed tied.csv > report 2> counts || code=$?
-[ $(($(date +%s) - started)) -lt 10 ] || fail "the tied peaks took ten seconds"
-[ "$code" -eq 3 ] || fail "the tied peaks gave exit code $code"
-[ "$(cat counts)" = '0 ok, 1999 off, 1 merged, 0 missed, 1 extra, 0 absent' ] || fail "$(cat counts)"
+expect_quick_score 3 --window 1e6 bed tied.csv
+expect_err '0 ok, 1999 off, 1 merged, 0 missed, 1 extra, 0 absent'
 
 # With a shorter run, half of those peaks are late, and each still gets its own found peak.
 "$PROGRAM" crowd.csv --out short --length 51.1 --rate 10 --no-plot
-started=$(date +%s)
-"$PROGRAM" score short exact.csv > report 2> counts
-[ $(($(date +%s) - started)) -lt 10 ] || fail "the late peaks took ten seconds"
-[ "$(grep -c ',0.00,ok$' report)" -eq 2000 ] || fail "a late peak's error isn't 0.00"
+expect_exact_score short
 
 # The report is larger than a pipe holds, so a reader that takes none of it is always noticed.
-{
-  code=0
-  "$PROGRAM" score bed exact.csv 2> reason || code=$?
-  echo "$code" > code
-} | true
-[ "$(cat code)" -eq 1 ] && [ -s reason ] || fail "a closed pipe gave exit code $(cat code)"
+score_into_closed_pipe() {
+  { "$PROGRAM" score bed exact.csv && echo 0 > code || echo $? > code; } | true
+  return "$(cat code)"
+}
+
+expect_exit 1 score_into_closed_pipe
+[ -s err ] || fail "a closed pipe got no reason"
+
+score_onto_full_disk() { "$PROGRAM" score bed exact.csv > /dev/full; }
 
 if [ -w /dev/full ]; then
-  code=0
-  "$PROGRAM" score bed exact.csv > /dev/full 2> reason || code=$?
-  [ "$code" -eq 1 ] && [ -s reason ] || fail "a full disk gave exit code $code"
+  expect_exit 1 score_onto_full_disk
+  [ -s err ] || fail "a full disk got no reason"
 fi
+
+# A file that's a link out of the bed is refused, with no advice on the program's own limits.
+ln -sf ../short/truth.csv bed/truth.csv
+expect_exit 2 "$PROGRAM" score bed exact.csv
+expect_err 'chromatogram: bed/truth.csv is a symbolic link, and a real copy is needed'
