@@ -1,6 +1,6 @@
 // A score compares times in whole milliseconds, so that sums and ties are exact.
 
-// A late compound's apex is its retention time plus up to its tailing, and each can be 1e30.
+// An apex can be as much as a retention time plus a tailing, and each of those can be 1e30.
 pub type Seconds = F64 where -1e31 <= it <= 1e31, "has to be from -1e31 to 1e31"
 
 const max_millis: i128 = 10_000_000_000_000_000_000_000_000_000_000_000

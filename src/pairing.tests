@@ -29,8 +29,8 @@ test "a tie goes to the earlier true peak, and then the earlier found peak" {
 }
 
 test "times at the ends of the range don't overflow" {
-  (early, late) = (millis.nearest(-1e31), millis.nearest(1e31))
-  expect partners([early, late], [late], 1_000_000_000) == [none, 0]
+  (earliest, latest) = (millis.nearest(-1e31), millis.nearest(1e31))
+  expect partners([earliest, latest], [latest], 1_000_000_000) == [none, 0]
 }
 
 // Every sorted list of at most `size` times that are below `end`.

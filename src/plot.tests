@@ -97,14 +97,14 @@ test "both numbers show when the two tallest peaks overlap" {
 }
 
 // The peaks fall within 26 seconds of a 600-second run, so their badges compete for room.
-data Crowded { tenths_late: u8, amount: u8 }
+data Crowded { delay_tenths: u8, amount: u8 }
 
 type Crowd = List<Crowded> where it.size <= 25
 
 test "every peak of a crowd has a number that can be read" (crowd: Crowd) {
   start = each(0.0, 300.0, 574.0)
   listed = crowd.map(member => {
-    retention = start + F64(member.tenths_late) / 10.0
+    retention = start + F64(member.delay_tenths) / 10.0
     Compound {
       name: "a",
       peak: Peak { retention, width: 4.0, tailing: 0.0, amount: F64(member.amount) },

@@ -24,7 +24,7 @@ test "ties keep their order, and twins get their own ids" {
 }
 
 test "the true area includes the tail past the last sample" {
-  [row] = rows([compound("late", 80.0, 10.0)], Timing(100, 1)) else panic("there's one row")
+  [row] = rows([compound("trailing", 80.0, 10.0)], Timing(100, 1)) else panic("there's one row")
   expect row.true_area == 10.0
 
   // Clear of the Gaussian, the share that's left is exp(width² / 2 tailing² - elapsed / tailing).

@@ -19,13 +19,13 @@ test "the signal holds the areas inside, and a longer run holds the true ones" w
   with_tool(() => {
     expect run_command("mix.csv -o short --length 60 --rate 20") == CommandResult {}
     expect run_command("mix.csv -o long --length 250 --rate 4") == CommandResult {}
-    [first, second, late] = truth_in("short") else panic("there are three compounds")
-    expect [first.name, second.name, late.name] == ["first", "second", "late"]
-    expect [first.id, second.id, late.id] == [1, 2, 3]
-    expect [first.true_area, second.true_area, late.true_area] == [100.0, 40.0, 30.0]
-    expect late.area_inside < 22.0
+    [first, second, trailing] = truth_in("short") else panic("there are three compounds")
+    expect [first.name, second.name, trailing.name] == ["first", "second", "trailing"]
+    expect [first.id, second.id, trailing.id] == [1, 2, 3]
+    expect [first.true_area, second.true_area, trailing.true_area] == [100.0, 40.0, 30.0]
+    expect trailing.area_inside < 22.0
 
-    inside = first.area_inside + second.area_inside + late.area_inside
+    inside = first.area_inside + second.area_inside + trailing.area_inside
     expect signal_in("short").size == 1200
     expect area_above_baseline(signal_in("short")).is_near(inside, 1e-4)
     expect area_above_baseline(signal_in("long")).is_near(170.0, 1e-9)

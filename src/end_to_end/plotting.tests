@@ -7,11 +7,11 @@ import ./tool { Setup, with_tool }
 test "the legend gives a cut-off peak's whole area, and the share that's lost" with scenarios {
   with_tool(() => {
     expect run_command("mix.csv -o bed --length 60 --rate 20") == CommandResult {}
-    [first, _, late] = plot_in("bed").legend() else panic("there are three compounds")
+    [first, _, trailing] = plot_in("bed").legend() else panic("there are three compounds")
     expect first.cells["True area"] == "100" and first.cells["Past the end"] == "–"
 
     // Clear of the Gaussian, the share that's left is exp(1 / 72 - 7.95 / 6).
-    expect late.cells["True area"] == "30" and late.cells["Past the end"] == "27.0%"
+    expect trailing.cells["True area"] == "30" and trailing.cells["Past the end"] == "27.0%"
   })
 }
 

@@ -7,7 +7,7 @@ import ../main
 import ../textbook { Mix }
 
 pub const header = "name,retention,width,tailing,amount\n"
-pub const mix = "{header}late,52,1,6,30\nfirst,20,1,2,100\nsecond,24,1.5,0,40\n"
+pub const mix = "{header}trailing,52,1,6,30\nfirst,20,1,2,100\nsecond,24,1.5,0,40\n"
 
 pub fn with_tool(scene: fn()) {
   scenarios.run(main.main, autostart: false, files: [("mix.csv", mix.bytes)], scene)
