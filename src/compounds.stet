@@ -8,16 +8,22 @@ pub type Name = Text where is_printable(it), "can't have control characters"
 
 pub data Compound { name: Name, peak: Peak }
 
-data Row { name: Name, retention: Quantity, width: Width, tailing: Quantity, amount: Quantity }
+data CompoundRow {
+  name: Name,
+  retention: Quantity,
+  width: Width,
+  tailing: Quantity,
+  amount: Quantity,
+}
 
-Row is csv.Csv
+CompoundRow is csv.Csv
 
 fn is_printable(text: Str) -> Bool {
   text.chars.all(c => not c.is_unsafe_to_print() and c is not '\u{fffe}' | '\u{ffff}')
 }
 
 pub fn parse(text: Str) -> List<Compound> {
-  rows = user_csv.decode<Row>(text)
+  rows = user_csv.decode<CompoundRow>(text)
   rows.map(row => {
     Compound {
       name: row.name,

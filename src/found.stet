@@ -9,12 +9,12 @@ pub data Span { start: Millis, end: Millis }
 
 pub data FoundPeak { apex_time: Number, area: Number, span: Span? = none }
 
-data Row { apex_time: Number, area: Number }
+data PlainRow { apex_time: Number, area: Number }
 
 data SpannedRow { apex_time: Number, area: Number, start: Number, end: Number }
   where millis.nearest(start) <= millis.nearest(end), "the start is after the end"
 
-Row is csv.Csv
+PlainRow is csv.Csv
 SpannedRow is csv.Csv
 
 pub fn parse(text: Str) -> List<FoundPeak> {
@@ -26,5 +26,5 @@ pub fn parse(text: Str) -> List<FoundPeak> {
     })
   }
 
-  user_csv.decode<Row>(text).map(row => FoundPeak { apex_time: row.apex_time, area: row.area })
+  user_csv.decode<PlainRow>(text).map(row => FoundPeak { apex_time: row.apex_time, area: row.area })
 }

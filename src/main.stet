@@ -80,7 +80,7 @@ const output_files: [Str] = [signal_file, plot_file, truth_file]
 
 // The truth table is removed first and saved last, under a lock. So if it's there, the other files
 // belong to it, even after a crash or two runs at once.
-fn save(folder: io.Folder, recording: Recording, rows: [truth.Row], has_plot: Bool) {
+fn save(folder: io.Folder, recording: Recording, rows: [truth.TruthRow], has_plot: Bool) {
   // Each file is made from this recording and these rows, and goes in this folder.
   claim before io.Folder.save_with(into, name, _, _, _) {
     identical(into, folder) and name == signal_file
@@ -153,7 +153,7 @@ fn would_overwrite(input: Path, folder: io.Folder) -> Bool {
 }
 
 // The samples of such a peak can miss it, or add up to more than its true area.
-fn warn_of_narrow_peaks(rows: [truth.Row], timing: Timing) {
+fn warn_of_narrow_peaks(rows: [truth.TruthRow], timing: Timing) {
   for row in rows {
     if row.compound.peak.width * F64(timing.rate) < 1.0 {
       Log.line(

@@ -5,7 +5,7 @@ import markup
 import ./axis { Axis }
 import ./peak { Peak }
 import ./recording { Recording }
-import ./truth { Row }
+import ./truth { TruthRow }
 
 // The layout, in pixels.
 const page_width = 1200
@@ -42,7 +42,7 @@ const style: Html = """
 data Point { time: F64, level: F64 }
 data Frame { x: Axis, y: Axis }
 
-pub fn svg(recording: Recording, rows: [Row]) -> Text uses nothing {
+pub fn svg(recording: Recording, rows: [TruthRow]) -> Text uses nothing {
   end = F64(recording.timing.length) * if rows.any(is_cut_off) { overrun } else { 1.0 }
   signal = signal_trace(recording)
   baseline = column_times(end).map(time => Point { time, level: recording.baseline_at(time) })

@@ -21,12 +21,12 @@ const top_row: List<Spot> = List.filled_by(columns / badge_pitch + 1, i => {
   Spot { x: left + F64(badge_pitch * i), y: top }
 })
 
-fn color_of(row: Row) -> Text { colors[(row.id - 1) % colors.size] }
+fn color_of(row: TruthRow) -> Text { colors[(row.id - 1) % colors.size] }
 
 // Every tail is endless, so this counts only a loss that the legend's percentage would show.
-fn is_cut_off(row: Row) -> Bool { row.split.after > 0.0005 * row.true_area }
+fn is_cut_off(row: TruthRow) -> Bool { row.split.after > 0.0005 * row.true_area }
 
-fn apex_point(recording: Recording, row: Row) -> Point {
+fn apex_point(recording: Recording, row: TruthRow) -> Point {
   Point { time: row.apex.time, level: recording.baseline_at(row.apex.time) + row.apex.height }
 }
 
@@ -40,7 +40,7 @@ fn Frame.unrecorded_zone(self, recording: Recording) -> Html {
 }
 
 // Shades the area between the baseline and this peak by itself, as far as the plot's top.
-fn Frame.shaded_peak(self, recording: Recording, row: Row) -> Html {
+fn Frame.shaded_peak(self, recording: Recording, row: TruthRow) -> Html {
   own = row.compound.peak
   var times = column_times(@x.high)
   if row.apex.time <= @x.high {
@@ -70,7 +70,7 @@ fn Frame.shaded_peak(self, recording: Recording, row: Row) -> Html {
 }
 
 // Puts a dot on each peak's own apex, and a line from there to a badge above the summed signal.
-fn Frame.apex_marks(self, recording: Recording, rows: [Row]) -> List<Html> {
+fn Frame.apex_marks(self, recording: Recording, rows: [TruthRow]) -> List<Html> {
   var lines = List<Html>(), badges = List<Html>(), taken = List<Spot>()
   for row in rows {
     x = @x.pixel(row.apex.time)
@@ -121,14 +121,14 @@ fn Spot.is_clear_of(self, taken: [Spot]) -> Bool {
   )
 }
 
-fn badge(row: Row, spot: Spot) -> Html {
+fn badge(row: TruthRow, spot: Spot) -> Html {
   """
     <g class="badge" transform="translate({pixels(spot.x)} {pixels(spot.y)})"><circle r="{badge_radius}" fill="{color_of(row)}"/><text y="4">{row.id}</text></g>
 
     """
 }
 
-fn legend(rows: [Row]) -> List<Html> {
+fn legend(rows: [TruthRow]) -> List<Html> {
   if rows.is_empty() { return [] }
   var lines: List<Html> = [
     legend_line(

@@ -19,7 +19,7 @@ pub data Rules {
 pub type Verdict = ok | off | merged | missed | extra | absent
 
 // A pair has both peaks, and any other row has one.
-pub data Row { truth: TruePeak?, found: FoundPeak?, verdict: Verdict }
+pub data ScoreRow { truth: TruePeak?, found: FoundPeak?, verdict: Verdict }
 
 pub fn Rules.expected_area(self, peak: TruePeak) -> Quantity {
   match @against {
@@ -42,7 +42,7 @@ pub fn error_text(expected: Quantity, found: Number) -> Text {
 }
 
 // Returns a row for each true peak, in order of id, and then one for each extra.
-pub fn rows(bed: Answers, found: [FoundPeak], rules: Rules) -> List<Row> uses nothing {
+pub fn rows(bed: Answers, found: [FoundPeak], rules: Rules) -> List<ScoreRow> uses nothing {
   claim lists_once(result, bed.peaks, found)
   claim every row in result { is_judged(row, rules) }
   claim every row in result { is_absent_if_due(row, bed.last_time, rules) }
@@ -56,16 +56,16 @@ pub fn rows(bed: Answers, found: [FoundPeak], rules: Rules) -> List<Row> uses no
 }
 
 // Every true peak and every found peak is in exactly one row.
-spec fn lists_once(listed: [Row], truths: [TruePeak], found: [FoundPeak]) -> Bool {
+spec fn lists_once(listed: [ScoreRow], truths: [TruePeak], found: [FoundPeak]) -> Bool {
   (every peak: TruePeak { rows_of_truth(listed, peak) == truths.count_of(peak) })
     and (every peak: FoundPeak { rows_of_found(listed, peak) == found.count_of(peak) })
 }
 
-spec fn rows_of_truth(listed: [Row], peak: TruePeak) -> Int {
+spec fn rows_of_truth(listed: [ScoreRow], peak: TruePeak) -> Int {
   listed.count(row => identical(row.truth, some(peak)))
 }
 
-spec fn rows_of_found(listed: [Row], peak: FoundPeak) -> Int {
+spec fn rows_of_found(listed: [ScoreRow], peak: FoundPeak) -> Int {
   listed.count(row => identical(row.found, some(peak)))
 }
 
@@ -74,18 +74,18 @@ spec fn is_among(peak: TruePeak, truths: [TruePeak]) -> Bool {
 }
 
 // A peak is absent just if it has no expected area, or is late and has no partner.
-spec fn is_absent_if_due(row: Row, last_time: Seconds, rules: Rules) -> Bool {
+spec fn is_absent_if_due(row: ScoreRow, last_time: Seconds, rules: Rules) -> Bool {
   if row.truth is some(peak) {
     (row.verdict == :absent) == (not has_area(peak, rules) or is_late_and_unpaired(row, last_time))
   }
 }
 
-spec fn is_late_and_unpaired(row: Row, last_time: Seconds) -> Bool {
+spec fn is_late_and_unpaired(row: ScoreRow, last_time: Seconds) -> Bool {
   row.truth is some(peak) and peak.is_after(last_time) and row.found is none
 }
 
 // The verdict suits the peaks that the row has, and a pair is within the window.
-spec fn is_judged(row: Row, rules: Rules) -> Bool {
+spec fn is_judged(row: ScoreRow, rules: Rules) -> Bool {
   match (row.truth, row.found) {
     (some(truth), some(partner)) => row.verdict is :ok | :off
       and (millis.nearest(truth.apex_time) - millis.nearest(partner.apex_time)).abs()
@@ -96,12 +96,12 @@ spec fn is_judged(row: Row, rules: Rules) -> Bool {
   }
 }
 
-pub fn passes(rows: [Row]) -> Bool { rows.all(row => row.verdict is :ok | :absent) }
+pub fn passes(rows: [ScoreRow]) -> Bool { rows.all(row => row.verdict is :ok | :absent) }
 
 fn has_area(peak: TruePeak, rules: Rules) -> Bool { rules.expected_area(peak) != 0.0 }
 
 // The sort is stable, so the extras keep their order.
-fn in_id_order(listed: [Row]) -> List<Row> {
+fn in_id_order(listed: [ScoreRow]) -> List<ScoreRow> {
   claim is_permutation(result, listed)
   claim every peak: TruePeak { rows_of_truth(result, peak) == rows_of_truth(listed, peak) }
   claim every peak: FoundPeak { rows_of_found(result, peak) == rows_of_found(listed, peak) }
@@ -109,7 +109,7 @@ fn in_id_order(listed: [Row]) -> List<Row> {
   listed.sorted_by(row => (row.truth is none, row.truth?.id else 0))
 }
 
-fn absent_rows(truths: [TruePeak]) -> List<Row> {
+fn absent_rows(truths: [TruePeak]) -> List<ScoreRow> {
   claim lists_once(result, truths, [])
   claim every row in result {
     row.truth is some(peak)
@@ -118,7 +118,7 @@ fn absent_rows(truths: [TruePeak]) -> List<Row> {
       and row.verdict == :absent
   }
 
-  truths.map(peak => Row { truth: peak, found: none, verdict: :absent })
+  truths.map(peak => ScoreRow { truth: peak, found: none, verdict: :absent })
 }
 
 fn pairable_rows(
@@ -126,7 +126,7 @@ fn pairable_rows(
   found: [FoundPeak],
   last_time: Seconds,
   rules: Rules,
-) -> List<Row> {
+) -> List<ScoreRow> {
   claim lists_once(result, truths, found)
   claim every row in result { is_judged(row, rules) }
   claim every row in result {
@@ -151,7 +151,7 @@ fn paired_rows(
   found: [FoundPeak],
   last_time: Seconds,
   rules: Rules,
-) -> List<Row> {
+) -> List<ScoreRow> {
   claim lists_once(result, truths, found)
   claim every row in result { is_judged(row, rules) }
   claim every row in result {
@@ -165,7 +165,7 @@ fn paired_rows(
     millis.nearest(rules.window),
   )
 
-  var listed = List<Row>(), free = 0
+  var listed = List<ScoreRow>(), free = 0
   for i, peak in truths {
     invariant lists_once(listed, truths[..i], found[..free])
     invariant every row in listed { is_judged(row, rules) }
@@ -185,24 +185,24 @@ fn paired_rows(
   listed + extra_rows(found[free..])
 }
 
-fn pair_row(truth: TruePeak, found: FoundPeak, rules: Rules) -> Row {
+fn pair_row(truth: TruePeak, found: FoundPeak, rules: Rules) -> ScoreRow {
   printed = error_text(rules.expected_area(truth), found.area)
   is_ok = printed.to_float() is some(error) and error.abs() <= rules.tolerance
-  Row { truth, found, verdict: if is_ok { :ok } else { :off } }
+  ScoreRow { truth, found, verdict: if is_ok { :ok } else { :off } }
 }
 
-fn unpaired_row(truth: TruePeak, found: [FoundPeak], last_time: Seconds) -> Row {
-  if truth.is_after(last_time) { return Row { truth, found: none, verdict: :absent } }
+fn unpaired_row(truth: TruePeak, found: [FoundPeak], last_time: Seconds) -> ScoreRow {
+  if truth.is_after(last_time) { return ScoreRow { truth, found: none, verdict: :absent } }
   apex = millis.nearest(truth.apex_time)
   is_merged = found.any(peak => peak.span is some(span) and span.start <= apex <= span.end)
-  Row { truth, found: none, verdict: if is_merged { :merged } else { :missed } }
+  ScoreRow { truth, found: none, verdict: if is_merged { :merged } else { :missed } }
 }
 
-fn extra_rows(found: [FoundPeak]) -> List<Row> {
+fn extra_rows(found: [FoundPeak]) -> List<ScoreRow> {
   claim lists_once(result, [], found)
   claim every row in result {
     row.truth is none and row.found is not none and row.verdict == :extra
   }
 
-  found.map(peak => Row { truth: none, found: peak, verdict: :extra })
+  found.map(peak => ScoreRow { truth: none, found: peak, verdict: :extra })
 }

@@ -98,7 +98,7 @@ test "extras go by rounded time, then area, then time, and a zero's sign doesn't
 test "only ok and absent rows pass" {
   verdict = each(Verdict.all)
   listed =
-    [Verdict.ok, verdict, :absent].map(each => Row { truth: none, found: none, verdict: each })
+    [Verdict.ok, verdict, :absent].map(each => ScoreRow { truth: none, found: none, verdict: each })
   expect passes(listed) == (verdict == :ok or verdict == :absent)
   expect passes([])
 }

@@ -1,9 +1,9 @@
 // How a score is written.
 import csv
 import ./cells
-import ./score { Row, Rules, Verdict }
+import ./score { ScoreRow, Rules, Verdict }
 
-pub fn to_csv(rows: [Row], rules: Rules) -> Text uses nothing {
+pub fn to_csv(rows: [ScoreRow], rules: Rules) -> Text uses nothing {
   var writer = csv.Writer.for_programs(',', line_ending: :lf)
   writer.write_row([
     "id", "name", "apex_time", "found_time", "expected_area", "found_area", "error_percent",
@@ -34,7 +34,7 @@ pub fn to_csv(rows: [Row], rules: Rules) -> Text uses nothing {
 fn number_cell(value: F64?) -> Text { value.map(number => cells.number(number)) else "" }
 
 // Counts the rows with each verdict.
-pub fn summary(rows: [Row]) -> Text {
+pub fn summary(rows: [ScoreRow]) -> Text {
   Verdict.all
     .map(verdict => "{rows.count(row => row.verdict == verdict)} {verdict.name}")
     .join(", ")

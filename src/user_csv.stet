@@ -17,24 +17,24 @@ pub fn column_names(text: Str) -> List<Text> {
   header.row.map(cell => Text(cell.trim_chars(padding)))
 }
 
-// Other columns may share a name, but if one of Row's did, there'd be no telling which was meant.
-fn refuse_repeated_columns<Row: csv.Csv>(text: Str) {
+// Other columns may share a name, but if one of T's did, there'd be no telling which was meant.
+fn refuse_repeated_columns<T: csv.Csv>(text: Str) {
   var header = csv.reader(text, ',')
   _ = header.next()
-  for name in csv.column_names<Row>() {
+  for name in csv.column_names<T>() {
     if header.row.count(cell => cell.trim_chars(padding) == name) > 1 {
       fail csv.ParseError { line: header.line, kind: :duplicate_column }
     }
   }
 }
 
-pub fn decode<Row: csv.Csv + Owned>(text: Str) -> List<Row> {
+pub fn decode<T: csv.Csv + Owned>(text: Str) -> List<T> {
   strict = without_stray_spaces(text)
-  refuse_repeated_columns<Row>(strict)
+  refuse_repeated_columns<T>(strict)
   options = csv.Options {
     header_rules: csv.HeaderRules { duplicate_names: :first },
     max_row_bytes: strict.size,  // The whole table is in memory already.
   }
 
-  csv.decode_with<Row>(strict, options, records: csv.RecordOptions { trim_cells: true })
+  csv.decode_with<T>(strict, options, records: csv.RecordOptions { trim_cells: true })
 }
