@@ -1,5 +1,7 @@
 // Reads back what a score needs from a test bed's files.
 import csv
+import system
+import ./bed_files { signal_header }
 import ./millis { Seconds }
 import ./peak { Quantity }
 
@@ -19,7 +21,7 @@ TruePeak is csv.Csv
 SignalRow is csv.Csv
 
 pub table Problem | message: LogLine {
-  bad_header      | "the header isn't time,signal,baseline"
+  bad_header      | "the header isn't {system.unquoted_line(signal_header)}"
   no_last_sample  | "it doesn't end with a sample"
   no_line_end     | "it's cut short, since it doesn't end with a line end"
 }
@@ -40,7 +42,7 @@ pub fn true_peaks(truth_csv: Str) -> List<TruePeak> {
 pub fn last_time(head: Str, tail: Str) -> Seconds {
   if not tail.ends_with("\n") { fail Problem.no_line_end }
   header = head.lines().first() else ""
-  if header != "time,signal,baseline" { fail Problem.bad_header }
+  if header != signal_header { fail Problem.bad_header }
 
   // The tail's first line is the header, or else may have lost its start.
   whole_lines = tail.cut('\n').1 else ""

@@ -4,6 +4,7 @@ import cli
 import io
 import system
 import ./answers { Answers }
+import ./bed_files { all_files, plot_file, signal_file, truth_file }
 import ./command_line { Options, ScoreOptions }
 import ./compounds { Compound }
 import ./found { FoundPeak }
@@ -71,12 +72,6 @@ fn read_compounds(path: Path, name: Str) -> List<Compound> {
   text = io.read_text(path) catch e { fail Failure.bad_input("{e}") }
   compounds.parse(text) catch e { fail Failure.bad_input("{name}: {e}") }
 }
-
-// A bed's folder is opened once, and these are found in it. Its path may come to lead elsewhere.
-const signal_file = "signal.csv"
-const plot_file = "plot.svg"
-const truth_file = "truth.csv"
-const output_files: [Str] = [signal_file, plot_file, truth_file]
 
 // The truth table is removed first and saved last, under a lock. So if it's there, the other files
 // belong to it, even after a crash or two runs at once.
@@ -149,7 +144,7 @@ fn refuse_links(folder: io.Folder, names: [Str]) {
 
 fn would_overwrite(input: Path, folder: io.Folder) -> Bool {
   listed = io.stat(input) else return false
-  output_files.any(name => folder.stat(name) is some(output) and output.is_same_file(listed))
+  all_files.any(name => folder.stat(name) is some(output) and output.is_same_file(listed))
 }
 
 // The samples of such a peak can miss it, or add up to more than its true area.
@@ -179,7 +174,7 @@ fn run(options: Options) {
     // Whoever made the folder may not have synced its name.
     if existing is not none { io.sync_parent(options.out.path()) }
     folder = existing else io.Folder.open_or_create(options.out.path())
-    refuse_links(folder, output_files)
+    refuse_links(folder, all_files)
     if would_overwrite(options.compounds.path(), folder) {
       fail Failure.bad_input("the output would overwrite {options.compounds.text()}")
     }
@@ -235,23 +230,23 @@ fn read_answers(path: Path, name: Str) -> Answers {
   claim io.Folder.open_to_read.calls.size <= 1
 
   (folder, _lock) = lock_to_read(path) catch e {
-    fail Failure.bad_input("can't read {name}/truth.csv: {e}")
+    fail Failure.bad_input("can't read {name}/{truth_file}: {e}")
   }
 
   refuse_links(folder, [truth_file, signal_file]) catch e { fail unreadable(e) }
   text = folder.read_text(truth_file) catch e { fail unreadable(e) }
-  peaks = answers.true_peaks(text) catch e { fail Failure.bad_input("{name}/truth.csv: {e}") }
+  peaks = answers.true_peaks(text) catch e { fail Failure.bad_input("{name}/{truth_file}: {e}") }
   last_time = read_last_time(folder) catch e {
     fail match e {
       io.Error(reason) => unreadable(reason)
-      answers.Problem(problem) => Failure.bad_input("{name}/signal.csv: {problem}")
+      answers.Problem(problem) => Failure.bad_input("{name}/{signal_file}: {problem}")
     }
   }
 
   bed = Answers { peaks, last_time }
   if bed.lost_peak() is some(peak) {
     fail Failure.bad_input(
-      "{name}/signal.csv: it's cut short, since it ends before the apex of peak {peak.id}, which was mostly recorded"
+      "{name}/{signal_file}: it's cut short, since it ends before the apex of peak {peak.id}, which was mostly recorded"
     )
   }
 

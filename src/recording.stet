@@ -1,6 +1,7 @@
 // The detector's signal: the peaks on top of a drifting baseline.
 import io
 import extra/perlin
+import ./bed_files { signal_header }
 import ./cells
 import ./peak { Peak, Quantity }
 import ./timing { Timing }
@@ -57,7 +58,7 @@ pub fn Recording.write_csv(self, add: fn([u8]) fails io.Error) uses nothing {
       and identical(written, @sample(write_sample.calls.size))
   }
 
-  add("time,signal,baseline\n")
+  add("{signal_header}\n")
   for index in 0..@timing.sample_count { write_sample(@sample(index), add) }
 }
 

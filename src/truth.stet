@@ -1,5 +1,6 @@
 // The truth table: the answers that software under test should find.
 import csv
+import ./bed_files { truth_columns }
 import ./cells
 import ./compounds { Compound }
 import ./peak { Apex, AreaSplit }
@@ -74,10 +75,7 @@ fn numbered(sorted: [TruthRow]) -> List<TruthRow> {
 
 pub fn to_csv(rows: [TruthRow]) -> Text uses nothing {
   var writer = csv.Writer.for_programs(',', line_ending: :lf)
-  writer.write_row([
-    "id", "name", "apex_time", "height", "true_area", "area_before", "area_inside", "area_after",
-  ])
-
+  writer.write_row(truth_columns)
   for row in rows {
     writer.write_row([
       "{row.id}",
