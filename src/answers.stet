@@ -20,14 +20,19 @@ data SignalRow { time: Seconds, signal: F64, baseline: F64 }
 TruePeak is csv.Csv
 SignalRow is csv.Csv
 
-pub table Problem | message: LogLine {
-  bad_header      | "the header isn't {system.unquoted_line(signal_header)}"
-  no_last_sample  | "it doesn't end with a sample"
-  no_line_end     | "it's cut short, since it doesn't end with a line end"
-}
+// `lost_apex` holds the id of a peak which shows that the signal once went on for longer.
+pub type Problem = bad_header | no_last_sample | no_line_end | lost_apex(Int)
 
 Problem is Shown {
-  fn text(self) -> LogLine { @message }
+  fn text(self) -> LogLine {
+    match self {
+      :bad_header => "the header isn't {system.unquoted_line(signal_header)}"
+      :no_last_sample => "it doesn't end with a sample"
+      :no_line_end => "it's cut short, since it doesn't end with a line end"
+      :lost_apex(id) =>
+        "it's cut short, since it ends before the apex of peak {id}, which was mostly recorded"
+    }
+  }
 }
 
 pub fn true_peaks(truth_csv: Str) -> List<TruePeak> {
@@ -38,8 +43,17 @@ pub fn true_peaks(truth_csv: Str) -> List<TruePeak> {
 }
 
 // A signal can be larger than memory, so this takes just its first and last few lines, which may
-// overlap.
-pub fn last_time(head: Str, tail: Str) -> Seconds {
+// overlap. Any problem that it finds is with the signal.
+pub fn Answers.new(take peaks: List<TruePeak>, signal_head: Str, signal_tail: Str) -> Answers {
+  last_time = last_sample_time(signal_head, signal_tail)
+  if peaks.first_where(peak => peak.is_lost(last_time)) is some(lost) {
+    fail Problem.lost_apex(lost.id)
+  }
+
+  Answers { peaks, last_time }
+}
+
+fn last_sample_time(head: Str, tail: Str) -> Seconds {
   if not tail.ends_with("\n") { fail Problem.no_line_end }
   header = head.lines().first() else ""
   if header != signal_header { fail Problem.bad_header }
@@ -57,10 +71,7 @@ pub fn TruePeak.is_after(self, last_time: Seconds) -> Bool {
   millis.nearest(@apex_time) > millis.nearest(last_time)
 }
 
-// Returns a peak which shows that the signal once went on for longer. At most half of a peak's area
-// comes before its apex, and the other 1% is room for rounding.
-pub fn Answers.lost_peak(self) -> read TruePeak? {
-  @peaks.first_where(
-    peak => peak.is_after(@last_time) and 100.0 * peak.area_inside > 51.0 * peak.true_area
-  )
+// At most half of a peak's area comes before its apex, and the other 1% is room for rounding.
+fn TruePeak.is_lost(self, last_time: Seconds) -> Bool {
+  @is_after(last_time) and 100.0 * @area_inside > 51.0 * @true_area
 }

@@ -28,30 +28,31 @@ test "so does one with an apex past 1e30, and an odd name" {
 const header = "time,signal,baseline\n"
 
 test "the last time is that of the last line" {
-  expect last_time("{header}0,1,2\n", "{header}0,1,2\n") == 0.0
-  expect last_time("{header}0,1,2\n0.", "9,2\n599.8,1,2\n599.9,-1e60,2\n") == 599.9
-  expect last_time("time,signal,baseline\r\n", "2\r\n7,1,2\r\n\r\n") == 7.0
+  expect last_sample_time("{header}0,1,2\n", "{header}0,1,2\n") == 0.0
+  expect last_sample_time("{header}0,1,2\n0.", "9,2\n599.8,1,2\n599.9,-1e60,2\n") == 599.9
+  expect last_sample_time("time,signal,baseline\r\n", "2\r\n7,1,2\r\n\r\n") == 7.0
 }
 
 test "a signal has to have its header" {
   text = each("\n", "0,1,2\n1,1,2\n", "id,name,apex_time\n1,2,3\n")
-  expect last_time(text, text) fails :bad_header
+  expect last_sample_time(text, text) fails :bad_header
 }
 
 test "a signal has to end with a whole sample" {
   tail = each(header, "9.9,1,2\n", "2\n599.8,1,2\n59\n", "2\nNaN,1,2\n", "2\n1,x,2\n", "2\n,,\n")
-  expect last_time(header, tail) fails :no_last_sample
+  expect last_sample_time(header, tail) fails :no_last_sample
 }
 
 test "a file has to end with a line end" {
   text = each("", "time,sig", "{header}0,1,2\n59", "{header}0,1,2", "{header}0,1,2\r")
-  expect last_time(text, text) fails :no_line_end
+  expect last_sample_time(text, text) fails :no_line_end
   expect true_peaks(text) fails Problem.no_line_end
 }
 
 fn is_lost(apex_time: Seconds, area_inside: Quantity) -> Bool {
   peak = TruePeak { id: 1, name: "", apex_time, true_area: 100.0, area_inside }
-  Answers { peaks: [peak], last_time: 9.0 }.lost_peak() is not none
+  _ = Answers([peak], header, "{header}9,0,0\n") catch :lost_apex(1) { return true }
+  false
 }
 
 test is_lost {
@@ -62,8 +63,8 @@ test is_lost {
 
 fn expect_to_be_whole(peaks: [Peak], timing: Timing) {
   rows = truth.rows(peaks.map(peak => Compound { name: "", peak }), timing)
-  bed = Answers { peaks: true_peaks(truth.to_csv(rows)), last_time: timing.last_time() }
-  expect bed.lost_peak() is none
+  signal_tail = "{header}{timing.last_time()},0,0\n"
+  expect Answers(true_peaks(truth.to_csv(rows)), header, signal_tail) succeeds
 }
 
 test "no bed that the program makes has lost a peak" (peaks: List<Peak>, length: u32) {

@@ -10,7 +10,6 @@ import ./compounds { Compound }
 import ./found { FoundPeak }
 import ./plot
 import ./recording { Recording }
-import ./millis { Seconds }
 import ./score
 import ./score_report
 import ./timing { Timing }
@@ -195,13 +194,13 @@ fn read_found(path: Path, name: Str) -> List<FoundPeak> {
 // This holds many of the signal's lines, each of which is three numbers.
 const signal_end_bytes = 4096
 
-fn read_last_time(folder: io.Folder) -> Seconds {
+fn read_signal_ends(folder: io.Folder) -> (Text, Text) {
   file = folder.open(signal_file)
   size = file.size()
   count = min(size, signal_end_bytes)
   head = file.read_exact(0, count) else fail file.error(:changed)
   tail = file.read_exact(size - count, count) else fail file.error(:changed)
-  answers.last_time(head.utf8_lossy(), tail.utf8_lossy())
+  (head.utf8_lossy(), tail.utf8_lossy())
 }
 
 // Waits for any run that's saving there, so that the truth table and the signal belong together.
@@ -236,21 +235,8 @@ fn read_answers(path: Path, name: Str) -> Answers {
   refuse_links(folder, [truth_file, signal_file]) catch e { fail unreadable(e) }
   text = folder.read_text(truth_file) catch e { fail unreadable(e) }
   peaks = answers.true_peaks(text) catch e { fail Failure.bad_input("{name}/{truth_file}: {e}") }
-  last_time = read_last_time(folder) catch e {
-    fail match e {
-      io.Error(reason) => unreadable(reason)
-      answers.Problem(problem) => Failure.bad_input("{name}/{signal_file}: {problem}")
-    }
-  }
-
-  bed = Answers { peaks, last_time }
-  if bed.lost_peak() is some(peak) {
-    fail Failure.bad_input(
-      "{name}/{signal_file}: it's cut short, since it ends before the apex of peak {peak.id}, which was mostly recorded"
-    )
-  }
-
-  bed
+  (head, tail) = read_signal_ends(folder) catch e { fail unreadable(e) }
+  Answers(peaks, head, tail) catch e { fail Failure.bad_input("{name}/{signal_file}: {e}") }
 }
 
 // Returns the exit code.
