@@ -246,20 +246,20 @@ fn run_score(options: ScoreOptions) -> u8 {
 
   // It prints the score of what it read, and passes only if every row does.
   claim if succeeds {
-    any read_answers(folder, _) returned bed {
+    any read_answers(folder, _) returned answers {
       any read_found(path, _) returned peaks {
         folder == options.folder.path()
           and path == options.found.path()
           and io.printed()
-            == score_report.to_csv(score.rows(bed, peaks, options.rules), options.rules).bytes
-          and result == if score.passes(score.rows(bed, peaks, options.rules)) { 0 } else { 3 }
+            == score_report.to_csv(score.rows(answers, peaks, options.rules), options.rules).bytes
+          and result == if score.passes(score.rows(answers, peaks, options.rules)) { 0 } else { 3 }
       }
     }
   }
 
   rules = options.rules
-  bed = read_answers(options.folder.path(), options.folder.text())
-  rows = score.rows(bed, read_found(options.found.path(), options.found.text()), rules)
+  answers = read_answers(options.folder.path(), options.folder.text())
+  rows = score.rows(answers, read_found(options.found.path(), options.found.text()), rules)
   io.write_stdout(score_report.to_csv(rows, rules)) catch e { fail Failure.write_failed("{e}") }
   Log.line("{system.unquoted_line(score_report.summary(rows))}")
   if score.passes(rows) { 0 } else { 3 }

@@ -42,16 +42,17 @@ pub fn error_text(expected: Quantity, found: Number) -> Text {
 }
 
 // Returns a row for each true peak, in order of id, and then one for each extra.
-pub fn rows(bed: Answers, found: [FoundPeak], rules: Rules) -> List<ScoreRow> uses nothing {
-  claim lists_once(result, bed.peaks, found)
+pub fn rows(answers: Answers, found: [FoundPeak], rules: Rules) -> List<ScoreRow> uses nothing {
+  claim lists_once(result, answers.peaks, found)
   claim every row in result { is_judged(row, rules) }
-  claim every row in result { is_absent_if_due(row, bed.last_time, rules) }
+  claim every row in result { is_absent_if_due(row, answers.last_time, rules) }
 
-  empty = bed.peaks.filter(peak => not has_area(peak, rules))
-  pairable = bed.peaks.filter(peak => has_area(peak, rules))
+  empty = answers.peaks.filter(peak => not has_area(peak, rules))
+  pairable = answers.peaks.filter(peak => has_area(peak, rules))
 
-  (judged, left_out) = (pairable_rows(pairable, found, bed.last_time, rules), absent_rows(empty))
-  prove every row in judged + left_out { is_absent_if_due(row, bed.last_time, rules) }
+  (judged, left_out) =
+    (pairable_rows(pairable, found, answers.last_time, rules), absent_rows(empty))
+  prove every row in judged + left_out { is_absent_if_due(row, answers.last_time, rules) }
   in_id_order(judged + left_out)
 }
 

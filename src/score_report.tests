@@ -7,8 +7,8 @@ import ./score { Against, Allowance }
 
 const header = "id,name,apex_time,found_time,expected_area,found_area,error_percent,verdict\n"
 
-fn report_of(bed: Answers, peaks: [FoundPeak], rules: Rules) -> Text {
-  to_csv(score.rows(bed, peaks, rules), rules)
+fn report_of(answers: Answers, peaks: [FoundPeak], rules: Rules) -> Text {
+  to_csv(score.rows(answers, peaks, rules), rules)
 }
 
 test "a cell that doesn't apply is empty, and the others are as in the truth table" {
@@ -109,7 +109,7 @@ fn Case.model_report(self) -> Text {
   text
 }
 
-fn Case.bed(self) -> Answers {
+fn Case.answers(self) -> Answers {
   peaks = List.filled_by(@truths.size, i => {
     Listed { apex, whole, inside } = @truths[i]
     TruePeak {
@@ -140,17 +140,17 @@ fn Case.rules(self) -> Rules {
 
 test "the report is the model's, in any order of the found rows" (case: Case, seed: u64) {
   var peaks = case.found_peaks(), rng = random.new(seed)
-  expect report_of(case.bed(), peaks, case.rules()) == case.model_report()
+  expect report_of(case.answers(), peaks, case.rules()) == case.model_report()
   rng.shuffle(edit peaks)
-  expect report_of(case.bed(), peaks, case.rules()) == case.model_report()
+  expect report_of(case.answers(), peaks, case.rules()) == case.model_report()
 }
 
 test "the order doesn't matter with any numbers at all" (
-  bed: Answers,
+  answers: Answers,
   peaks: List<FoundPeak>,
   rules: Rules,
 ) {
-  expect report_of(bed, peaks.reversed(), rules) == report_of(bed, peaks, rules)
+  expect report_of(answers, peaks.reversed(), rules) == report_of(answers, peaks, rules)
 }
 
 test "a table of the peaks that have an area passes exactly, with or without the late ones" (
@@ -176,10 +176,12 @@ test "a table of the peaks that have an area passes exactly, with or without the
 test "late peaks change no other peak's row, and never fail a table that passes without them" (
   case: Case,
 ) {
-  (bed, peaks, rules) = (case.bed(), case.found_peaks(), case.rules())
-  others = bed.peaks.filter(peak => not case.is_after_end(peak.id - 1))
-  (all, without) =
-    (score.rows(bed, peaks, rules), score.rows(Answers { ..bed, peaks: others }, peaks, rules))
+  (answers, peaks, rules) = (case.answers(), case.found_peaks(), case.rules())
+  others = answers.peaks.filter(peak => not case.is_after_end(peak.id - 1))
+  (all, without) = (
+    score.rows(answers, peaks, rules),
+    score.rows(Answers { ..answers, peaks: others }, peaks, rules),
+  )
   expect without.all(row => row.verdict == :extra or all.has(row))
   if score.passes(without) {
     expect all.filter(row => not without.has(row)).all(row => row.verdict == :absent)
