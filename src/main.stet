@@ -3,20 +3,15 @@
 import cli
 import io
 import system
-import ./answers { Answers }
-import ./bed_files { all_files, plot_file, signal_file, truth_file }
-import ./command_line { Options, ScoreOptions }
+import ./bed_files { all_files, plot_file, refuse_links, signal_file, truth_file }
+import ./command_line { Options }
 import ./compounds { Compound }
-import ./found { FoundPeak }
+import ./failure { Failure }
 import ./plot
 import ./recording { Recording }
-import ./score
-import ./score_report
+import ./score_command
 import ./timing { Timing }
 import ./truth
-
-// Each case holds the message for the user.
-type Failure = bad_input(Text) | write_failed(Text)
 
 // The files go in a folder that was opened by the path that the user gave.
 claim before save(folder, _, _, _) {
@@ -134,13 +129,6 @@ fn save(folder: io.Folder, recording: Recording, rows: [truth.TruthRow], has_plo
   folder.save(truth_file, truth.to_csv(rows))
 }
 
-// A link leads to a file that may belong to another run.
-fn refuse_links(folder: io.Folder, names: [Str]) {
-  for name in names {
-    if folder.stat(name)?.kind == :link { fail folder.error(name, :link) }
-  }
-}
-
 fn would_overwrite(input: Path, folder: io.Folder) -> Bool {
   listed = io.stat(input) else return false
   all_files.any(name => folder.stat(name) is some(output) and output.is_same_file(listed))
@@ -186,85 +174,6 @@ fn run(options: Options) {
   warn_of_narrow_peaks(rows, timing)
 }
 
-fn read_found(path: Path, name: Str) -> List<FoundPeak> {
-  text = io.read_text(path) catch e { fail Failure.bad_input("{e}") }
-  found.parse(text) catch e { fail Failure.bad_input("{name}: {e}") }
-}
-
-// This holds many of the signal's lines, each of which is three numbers.
-const signal_end_bytes = 4096
-
-fn read_signal_ends(folder: io.Folder) -> (Text, Text) {
-  file = folder.open(signal_file)
-  size = file.size()
-  count = min(size, signal_end_bytes)
-  head = file.read_exact(0, count) else fail file.error(:changed)
-  tail = file.read_exact(size - count, count) else fail file.error(:changed)
-  (head.utf8_lossy(), tail.utf8_lossy())
-}
-
-// Waits for any run that's saving there, so that the truth table and the signal belong together.
-fn lock_to_read(path: Path) -> (io.Folder, io.Lock) {
-  folder = io.Folder.open_to_read(path)
-  lock = folder.lock(shared: true)
-  (folder, lock)
-}
-
-fn unreadable(e: io.Error) -> Failure {
-  if e.reason != :link { return :bad_input("{e}") }
-  :bad_input("{e.path} is a symbolic link, and a real copy is needed")
-}
-
-fn read_answers(path: Path, name: Str) -> Answers {
-  // Both files are read from one open folder.
-  claim never uses files except [
-    io.Folder.open_to_read,
-    io.Folder.lock,
-    io.Folder.stat,
-    io.Folder.read_text,
-    io.Folder.open,
-    io.File.size,
-    io.File.read_exact,
-  ]
-  claim io.Folder.open_to_read.calls.size <= 1
-
-  (folder, _lock) = lock_to_read(path) catch e {
-    fail Failure.bad_input("can't read {name}/{truth_file}: {e}")
-  }
-
-  refuse_links(folder, [truth_file, signal_file]) catch e { fail unreadable(e) }
-  text = folder.read_text(truth_file) catch e { fail unreadable(e) }
-  peaks = answers.true_peaks(text) catch e { fail Failure.bad_input("{name}/{truth_file}: {e}") }
-  (head, tail) = read_signal_ends(folder) catch e { fail unreadable(e) }
-  Answers(peaks, head, tail) catch e { fail Failure.bad_input("{name}/{signal_file}: {e}") }
-}
-
-// Returns the exit code.
-fn run_score(options: ScoreOptions) -> u8 {
-  claim never uses files except [files.read, io.Folder.lock]
-  claim if fails :bad_input(_) { io.write_stdout never called }
-
-  // It prints the score of what it read, and passes only if every row does.
-  claim if succeeds {
-    any read_answers(folder, _) returned answers {
-      any read_found(path, _) returned peaks {
-        folder == options.folder.path()
-          and path == options.found.path()
-          and io.printed()
-            == score_report.to_csv(score.rows(answers, peaks, options.rules), options.rules).bytes
-          and result == if score.passes(score.rows(answers, peaks, options.rules)) { 0 } else { 3 }
-      }
-    }
-  }
-
-  rules = options.rules
-  answers = read_answers(options.folder.path(), options.folder.text())
-  rows = score.rows(answers, read_found(options.found.path(), options.found.text()), rules)
-  io.write_stdout(score_report.to_csv(rows, rules)) catch e { fail Failure.write_failed("{e}") }
-  Log.line("{system.unquoted_line(score_report.summary(rows))}")
-  if score.passes(rows) { 0 } else { 3 }
-}
-
 fn report(exit_code: u8, message: Str) -> u8 {
   io.report(exit_code, "chromatogram: {system.unquoted_line(message)}")
 }
@@ -277,7 +186,7 @@ fn main() -> u8 {
   {
     match command {
       :make(options) => run(options)
-      :score(options) => return run_score(options)
+      :score(options) => return score_command.run(options)
       :help => Console.print(command_line.help)
     }
   } catch failure {

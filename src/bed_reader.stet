@@ -1,0 +1,53 @@
+// Reads the answers from a test bed's folder, or says why the bed is refused.
+import io
+import ./answers { Answers }
+import ./bed_files { refuse_links, signal_file, truth_file }
+import ./failure { Failure }
+
+// This holds many of the signal's lines, each of which is three numbers.
+const signal_end_bytes = 4096
+
+fn read_signal_ends(folder: io.Folder) -> (Text, Text) {
+  file = folder.open(signal_file)
+  size = file.size()
+  count = min(size, signal_end_bytes)
+  head = file.read_exact(0, count) else fail file.error(:changed)
+  tail = file.read_exact(size - count, count) else fail file.error(:changed)
+  (head.utf8_lossy(), tail.utf8_lossy())
+}
+
+// Waits for any run that's saving there, so that the truth table and the signal belong together.
+fn lock_to_read(path: Path) -> (io.Folder, io.Lock) {
+  folder = io.Folder.open_to_read(path)
+  lock = folder.lock(shared: true)
+  (folder, lock)
+}
+
+fn unreadable(e: io.Error) -> Failure {
+  if e.reason != :link { return :bad_input("{e}") }
+  :bad_input("{e.path} is a symbolic link, and a real copy is needed")
+}
+
+pub fn read_answers(path: Path, name: Str) -> Answers {
+  // Both files are read from one open folder.
+  claim never uses files except [
+    io.Folder.open_to_read,
+    io.Folder.lock,
+    io.Folder.stat,
+    io.Folder.read_text,
+    io.Folder.open,
+    io.File.size,
+    io.File.read_exact,
+  ]
+  claim io.Folder.open_to_read.calls.size <= 1
+
+  (folder, _lock) = lock_to_read(path) catch e {
+    fail Failure.bad_input("can't read {name}/{truth_file}: {e}")
+  }
+
+  refuse_links(folder, [truth_file, signal_file]) catch e { fail unreadable(e) }
+  text = folder.read_text(truth_file) catch e { fail unreadable(e) }
+  peaks = answers.true_peaks(text) catch e { fail Failure.bad_input("{name}/{truth_file}: {e}") }
+  (head, tail) = read_signal_ends(folder) catch e { fail unreadable(e) }
+  Answers(peaks, head, tail) catch e { fail Failure.bad_input("{name}/{signal_file}: {e}") }
+}

@@ -1,0 +1,4 @@
+// Why a command stopped, which main turns into a message and an exit code.
+
+// Each case holds the message for the user.
+pub type Failure = bad_input(Text) | write_failed(Text)
