@@ -4,7 +4,7 @@ import ./peak { Quantity }
 import ./score { Against, Allowance, Rules }
 import ./timing { Positive }
 
-pub data Options {
+pub data MakeOptions {
   compounds: cli.File,
   out: cli.File,
   length: Positive,
@@ -16,7 +16,7 @@ pub data Options {
 
 pub data ScoreOptions { folder: cli.File, found: cli.File, rules: Rules }
 
-pub type Command = make(Options) | score(ScoreOptions) | help
+pub type Command = make(MakeOptions) | score(ScoreOptions) | help
 
 // The limits in package.stet need one type for the whole command line. It has no subcommand, since
 // `score` would then be taken after an option too, where it names a list of compounds.
@@ -101,7 +101,7 @@ spec fn Given.asks_for(self, command: Command) -> Bool {
   }
 }
 
-fn Given.to_make(self) -> Options {
+fn Given.to_make(self) -> MakeOptions {
   if @window is not none { fail invalid("unknown option --window") }
   if @tolerance is not none { fail invalid("unknown option --tolerance") }
   if @against is not none { fail invalid("unknown option --against") }
@@ -110,7 +110,7 @@ fn Given.to_make(self) -> Options {
   length = @length else fail invalid("--length is needed")
   rate = @rate else fail invalid("--rate is needed")
   compounds = @first else fail invalid("too few arguments for COMPOUNDS: expected 1")
-  Options {
+  MakeOptions {
     compounds,
     out,
     length,
