@@ -5,6 +5,7 @@ import io
 import system
 import ./bed_writer
 import ./command_line { MakeOptions }
+import ./compounds
 import ./make_command
 import ./plot
 import ./recording { Recording }
@@ -25,7 +26,8 @@ claim before bed_writer.save(_, recording, rows, has_plot) {
   any command_line.read() returned :make(options) {
     has_plot == options.has_plot
       and follows_options(recording, options)
-      and any make_command.read_compounds(path, _) returned listed {
+      and any io.read_text(path, _) returned text {
+        listed = compounds.parse(text)
         path == options.compounds.path()
           and identical(recording.peaks, listed.map(compound => compound.peak))
           and identical(rows, truth.rows(listed, recording.timing))

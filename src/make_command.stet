@@ -3,22 +3,12 @@ import io
 import ./bed_files { all_files, refuse_links }
 import ./bed_writer
 import ./command_line { MakeOptions }
-import ./compounds { Compound }
+import ./compounds
 import ./failure { Failure }
 import ./recording { Recording }
 import ./timing { Timing }
 import ./truth { TruthRow }
-
-fn read_compounds(path: Path, name: Str) -> List<Compound> {
-  claim if succeeds {
-    any io.read_text(from, _) returned text {
-      from == path and identical(result, compounds.parse(text))
-    }
-  }
-
-  text = io.read_text(path) catch e { fail Failure.bad_input("{e}") }
-  compounds.parse(text) catch e { fail Failure.bad_input("{name}: {e}") }
-}
+import ./user_file
 
 fn would_overwrite(input: Path, folder: io.Folder) -> Bool {
   listed = io.stat(input) else return false
@@ -44,7 +34,7 @@ pub fn run(options: MakeOptions) {
   // The folder could be replaced while the list is read, so it's opened first. But bad input makes
   // no folder, and is reported ahead of a bad one, so any failure is left to the second try below.
   existing = some(io.Folder.open_to_edit(options.out.path())) catch _ { none }
-  listed = read_compounds(options.compounds.path(), options.compounds.text())
+  listed = user_file.read(options.compounds, compounds.parse)
   peaks = listed.map(compound => compound.peak)
   recording = Recording { timing, peaks, drift: options.drift, seed: options.seed }
   rows = truth.rows(listed, timing)

@@ -4,14 +4,10 @@ import system
 import ./bed_reader
 import ./command_line { ScoreOptions }
 import ./failure { Failure }
-import ./found { FoundPeak }
+import ./found
 import ./score
 import ./score_report
-
-fn read_found(path: Path, name: Str) -> List<FoundPeak> {
-  text = io.read_text(path) catch e { fail Failure.bad_input("{e}") }
-  found.parse(text) catch e { fail Failure.bad_input("{name}: {e}") }
-}
+import ./user_file
 
 // Returns the exit code.
 pub fn run(options: ScoreOptions) -> u8 {
@@ -21,19 +17,27 @@ pub fn run(options: ScoreOptions) -> u8 {
   // It prints the score of what it read, and passes only if every row does.
   claim if succeeds {
     any bed_reader.read_answers(folder, _) returned answers {
-      any read_found(path, _) returned peaks {
+      any io.read_text(path, _) returned text {
         folder == options.folder.path()
           and path == options.found.path()
           and io.printed()
-            == score_report.to_csv(score.rows(answers, peaks, options.rules), options.rules).bytes
-          and result == if score.passes(score.rows(answers, peaks, options.rules)) { 0 } else { 3 }
+            == score_report.to_csv(
+              score.rows(answers, found.parse(text), options.rules),
+              options.rules,
+            ).bytes
+          and result
+            == if score.passes(score.rows(answers, found.parse(text), options.rules)) {
+              0
+            } else {
+              3
+            }
       }
     }
   }
 
   rules = options.rules
   answers = bed_reader.read_answers(options.folder.path(), options.folder.text())
-  rows = score.rows(answers, read_found(options.found.path(), options.found.text()), rules)
+  rows = score.rows(answers, user_file.read(options.found, found.parse), rules)
   io.write_stdout(score_report.to_csv(rows, rules)) catch e { fail Failure.write_failed("{e}") }
   Log.line("{system.unquoted_line(score_report.summary(rows))}")
   if score.passes(rows) { 0 } else { 3 }
