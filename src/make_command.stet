@@ -4,11 +4,45 @@ import ./bed_files { all_files, refuse_links }
 import ./bed_writer
 import ./command_line { MakeOptions }
 import ./compounds
+import ./destination { Destination }
 import ./failure { Failure }
 import ./recording { Recording }
 import ./timing { Timing }
 import ./truth { TruthRow }
 import ./user_file
+
+pub fn run(options: MakeOptions) {
+  timing = Timing(options.length, options.rate) catch problem {
+    fail Failure.bad_input("{problem.message}")
+  }
+
+  // This comes before the list is read, since the folder could be replaced meanwhile.
+  destination = Destination(options.out.path())
+  listed = user_file.read(options.compounds, compounds.parse)
+  peaks = listed.map(compound => compound.peak)
+  recording = Recording { timing, peaks, drift: options.drift, seed: options.seed }
+  rows = truth.rows(listed, timing)
+  check_and_save(destination, options, recording, rows) catch io.Error(e) {
+    fail Failure.write_failed("{e}")
+  }
+
+  warn_of_narrow_peaks(rows, timing)
+}
+
+fn check_and_save(
+  take destination: Destination,
+  options: MakeOptions,
+  recording: Recording,
+  rows: [TruthRow],
+) {
+  folder = destination.into_folder()
+  refuse_links(folder, all_files)
+  if would_overwrite(options.compounds.path(), folder) {
+    fail Failure.bad_input("the output would overwrite {options.compounds.text()}")
+  }
+
+  bed_writer.save(folder, recording, rows, options.has_plot)
+}
 
 fn would_overwrite(input: Path, folder: io.Folder) -> Bool {
   listed = io.stat(input) else return false
@@ -24,33 +58,4 @@ fn warn_of_narrow_peaks(rows: [TruthRow], timing: Timing) {
       )
     }
   }
-}
-
-pub fn run(options: MakeOptions) {
-  timing = Timing(options.length, options.rate) catch problem {
-    fail Failure.bad_input("{problem.message}")
-  }
-
-  // The folder could be replaced while the list is read, so it's opened first. But bad input makes
-  // no folder, and is reported ahead of a bad one, so any failure is left to the second try below.
-  existing = some(io.Folder.open_to_edit(options.out.path())) catch _ { none }
-  listed = user_file.read(options.compounds, compounds.parse)
-  peaks = listed.map(compound => compound.peak)
-  recording = Recording { timing, peaks, drift: options.drift, seed: options.seed }
-  rows = truth.rows(listed, timing)
-  {
-    // Whoever made the folder may not have synced its name.
-    if existing is not none { io.sync_parent(options.out.path()) }
-    folder = existing else io.Folder.open_or_create(options.out.path())
-    refuse_links(folder, all_files)
-    if would_overwrite(options.compounds.path(), folder) {
-      fail Failure.bad_input("the output would overwrite {options.compounds.text()}")
-    }
-
-    bed_writer.save(folder, recording, rows, options.has_plot)
-  } catch io.Error(e) {
-    fail Failure.write_failed("{e}")
-  }
-
-  warn_of_narrow_peaks(rows, timing)
 }
