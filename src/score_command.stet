@@ -16,9 +16,9 @@ pub fn run(options: ScoreOptions) -> u8 {
 
   // It prints the score of what it read, and passes only if every row does.
   claim if succeeds {
-    any bed_reader.read_answers(folder, _) returned answers {
+    any bed_reader.read(bed) returned answers {
       any io.read_text(path, _) returned text {
-        folder == options.folder.path()
+        bed.path() == options.folder.path()
           and path == options.found.path()
           and io.printed()
             == score_report.to_csv(
@@ -36,7 +36,7 @@ pub fn run(options: ScoreOptions) -> u8 {
   }
 
   rules = options.rules
-  answers = bed_reader.read_answers(options.folder.path(), options.folder.text())
+  answers = bed_reader.read(options.folder)
   rows = score.rows(answers, user_file.read(options.found, found.parse), rules)
   io.write_stdout(score_report.to_csv(rows, rules)) catch e { fail Failure.write_failed("{e}") }
   Log.line("{system.unquoted_line(score_report.summary(rows))}")

@@ -51,6 +51,18 @@ test "a score refuses a file of the bed that's a link, wherever it points" with 
   })
 }
 
+test "a signal that's a link is reported ahead of a bad truth table" with scenarios {
+  with_tool(() => {
+    write_file("bed/truth.csv", "")
+    link_in_bed("signal.csv", "missing.csv")
+    write_found()
+    expect run_command("score bed found.csv") == CommandResult {
+      exit_code: 2,
+      stderr: "chromatogram: bed/signal.csv is a symbolic link, and a real copy is needed\n",
+    }
+  })
+}
+
 test "a score's folder and found table may be links, and so may the plot" with scenarios {
   with_tool(() => {
     expect run_command("mix.csv -o bed --length 3 --rate 1 --no-plot") == CommandResult {}
