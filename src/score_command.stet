@@ -18,19 +18,11 @@ pub fn run(options: ScoreOptions) -> u8 {
   claim if succeeds {
     any bed_reader.read(bed) returned answers {
       any io.read_text(path, _) returned text {
+        due = score.rows(answers, found.parse(text), options.rules)
         bed.path() == options.folder.path()
           and path == options.found.path()
-          and io.printed()
-            == score_report.to_csv(
-              score.rows(answers, found.parse(text), options.rules),
-              options.rules,
-            ).bytes
-          and result
-            == if score.passes(score.rows(answers, found.parse(text), options.rules)) {
-              0
-            } else {
-              3
-            }
+          and io.printed() == score_report.to_csv(due, options.rules).bytes
+          and result == if score.passes(due) { 0 } else { 3 }
       }
     }
   }
