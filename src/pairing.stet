@@ -27,7 +27,7 @@ data Plan { first: Int, choices: List<Choice> }
 // Returns the position of each true peak's found peak, if it has one. The pairing has the most
 // pairs, and then the least total of time differences. Of those that tie, it's the one whose first
 // differing pair has the earlier true peak, or else the earlier found peak.
-fn partners(true_times: [Millis], found_times: [Millis], window: Millis) -> List<Int?> {
+pub fn partners(true_times: [Millis], found_times: [Millis], window: Millis) -> List<Int?> {
   require true_times.is_sorted(), found_times.is_sorted(), window >= 0
   claim result.size == true_times.size and is_increasing(result)
   claim every i, partner in result {
@@ -46,26 +46,6 @@ fn partners(true_times: [Millis], found_times: [Millis], window: Millis) -> List
   }
 
   chosen
-}
-
-// Pairs the true peaks before position `late` as if they were alone. The rest are then paired with
-// the found peaks after the last one that was taken.
-pub fn partners_in_turn(
-  true_times: [Millis],
-  late: Int,
-  found_times: [Millis],
-  window: Millis,
-) -> List<Int?> {
-  require 0 <= late <= true_times.size
-  claim result.size == true_times.size and is_increasing(result)
-  claim every i, partner in result {
-    if partner is some(j) { is_near(true_times[i], found_times, j, window) }
-  }
-
-  chosen = partners(true_times[..late], found_times, window)
-  free = if chosen.filter_map(partner => partner).max() is some(last) { last + 1 } else { 0 }
-  rest = partners(true_times[late..], found_times[free..], window)
-  chosen + rest.map(partner => partner.map(at => free + at))
 }
 
 // A later true peak always gets a later found peak, so no found peak is in two pairs.

@@ -18,6 +18,12 @@ pub data Rules {
 
 pub type Verdict = ok | off | merged | missed | extra | absent
 
+// What a score asks of a true peak.
+type Standing =
+  | on_time  // It has to be found.
+  | late     // Its apex is after the last sample, so it may be reported or left out.
+  | no_area  // Its expected area is 0, so it's never paired.
+
 // A pair has both peaks, and any other row has one.
 pub data ScoreRow { truth: TruePeak?, found: FoundPeak?, verdict: Verdict }
 
@@ -26,6 +32,11 @@ pub fn Rules.expected_area(self, peak: TruePeak) -> Quantity {
     :whole => peak.true_area
     :inside => peak.area_inside
   }
+}
+
+fn Rules.standing(self, peak: TruePeak, last_time: Seconds) -> Standing {
+  if @expected_area(peak) == 0.0 { return :no_area }
+  if peak.is_after(last_time) { :late } else { :on_time }
 }
 
 // Returns the error in percent, as it's printed.
@@ -47,13 +58,22 @@ pub fn rows(answers: Answers, found: [FoundPeak], rules: Rules) -> List<ScoreRow
   claim every row in result { is_judged(row, rules) }
   claim every row in result { is_absent_if_due(row, answers.last_time, rules) }
 
-  empty = answers.peaks.filter(peak => not has_area(peak, rules))
-  pairable = answers.peaks.filter(peak => has_area(peak, rules))
+  on_time = peaks_that_are(:on_time, answers, rules)
+  late = peaks_that_are(:late, answers, rules)
+  no_area = peaks_that_are(:no_area, answers, rules)
+  ordered = found.sorted_by(peak => (millis.nearest(peak.apex_time), peak.area, peak.apex_time))
 
-  (judged, left_out) =
-    (pairable_rows(pairable, found, answers.last_time, rules), absent_rows(empty))
-  prove every row in judged + left_out { is_absent_if_due(row, answers.last_time, rules) }
-  in_id_order(judged + left_out)
+  // The late peaks get only what the others leave, so that they change no other true peak's row.
+  first = pairing_turn(in_time_order(on_time, rules), :on_time, ordered, rules)
+  left = ordered[first.used..]
+  second = pairing_turn(in_time_order(late, rules), :late, left, rules)
+  (extras, left_out) = (extra_rows(left[second.used..]), absent_rows(no_area))
+  prove every row in first.rows { is_absent_if_due(row, answers.last_time, rules) }
+  prove every row in second.rows { is_absent_if_due(row, answers.last_time, rules) }
+  prove every row in left_out { is_absent_if_due(row, answers.last_time, rules) }
+  listed = first.rows + second.rows + extras + left_out
+  prove every row in listed { is_absent_if_due(row, answers.last_time, rules) }
+  in_id_order(listed)
 }
 
 // Every true peak and every found peak is in exactly one row.
@@ -70,19 +90,16 @@ spec fn rows_of_found(listed: [ScoreRow], peak: FoundPeak) -> Int {
   listed.count(row => identical(row.found, some(peak)))
 }
 
-spec fn is_among(peak: TruePeak, truths: [TruePeak]) -> Bool {
-  any listed in truths { identical(listed, peak) }
-}
-
-// A peak is absent just if it has no expected area, or is late and has no partner.
+// A peak is absent just if it has no expected area, or is after the last sample and has no partner.
 spec fn is_absent_if_due(row: ScoreRow, last_time: Seconds, rules: Rules) -> Bool {
   if row.truth is some(peak) {
-    (row.verdict == :absent) == (not has_area(peak, rules) or is_late_and_unpaired(row, last_time))
+    (row.verdict == :absent)
+      == (rules.expected_area(peak) == 0.0 or (peak.is_after(last_time) and row.found is none))
   }
 }
 
-spec fn is_late_and_unpaired(row: ScoreRow, last_time: Seconds) -> Bool {
-  row.truth is some(peak) and peak.is_after(last_time) and row.found is none
+spec fn is_among(peak: TruePeak, truths: [TruePeak]) -> Bool {
+  any listed in truths { identical(listed, peak) }
 }
 
 // The verdict suits the peaks that the row has, and a pair is within the window.
@@ -99,7 +116,13 @@ spec fn is_judged(row: ScoreRow, rules: Rules) -> Bool {
 
 pub fn passes(rows: [ScoreRow]) -> Bool { rows.all(row => row.verdict is :ok | :absent) }
 
-fn has_area(peak: TruePeak, rules: Rules) -> Bool { rules.expected_area(peak) != 0.0 }
+fn peaks_that_are(standing: Standing, answers: Answers, rules: Rules) -> List<TruePeak> {
+  answers.peaks.filter(peak => rules.standing(peak, answers.last_time) == standing)
+}
+
+fn in_time_order(truths: [TruePeak], rules: Rules) -> List<TruePeak> {
+  truths.sorted_by(peak => (millis.nearest(peak.apex_time), rules.expected_area(peak), peak.id))
+}
 
 // The sort is stable, so the extras keep their order.
 fn in_id_order(listed: [ScoreRow]) -> List<ScoreRow> {
@@ -110,6 +133,64 @@ fn in_id_order(listed: [ScoreRow]) -> List<ScoreRow> {
   listed.sorted_by(row => (row.truth is none, row.truth?.id else 0))
 }
 
+// A turn uses up the found peaks as far as its last pair. It has a row for each of those, and for
+// each of its true peaks.
+data Turn { rows: List<ScoreRow>, used: Int }
+
+// Pairs true peaks that all have this standing. Both lists are in order of time.
+fn pairing_turn(truths: [TruePeak], standing: Standing, found: [FoundPeak], rules: Rules) -> Turn {
+  claim 0 <= result.used <= found.size and lists_once(result.rows, truths, found[..result.used])
+  claim every row in result.rows { is_judged(row, rules) }
+  claim every row in result.rows {
+    (row.verdict == :absent) == (standing == :late and row.found is none)
+  }
+
+  claim every row in result.rows {
+    if row.truth is some(peak) { is_among(peak, truths) }
+  }
+
+  partners = pairing.partners(
+    truths.map(peak => millis.nearest(peak.apex_time)),
+    found.map(peak => millis.nearest(peak.apex_time)),
+    millis.nearest(rules.window),
+  )
+
+  var listed = List<ScoreRow>(), used = 0
+  for i, peak in truths {
+    invariant lists_once(listed, truths[..i], found[..used])
+    invariant every row in listed { is_judged(row, rules) }
+
+    if partners[i] is some(partner) {
+      // This spares the prover a long search.
+      prove (millis.nearest(peak.apex_time) - millis.nearest(found[partner].apex_time)).abs()
+        <= millis.nearest(rules.window)
+      listed += extra_rows(found[used..partner])
+      listed.push(ok_or_off_row(peak, found[partner], rules))
+      used = partner + 1
+    } else if standing == :late {
+      listed.push(absent_row(peak))
+    } else {
+      listed.push(merged_or_missed_row(peak, found))
+    }
+  }
+
+  Turn { rows: listed, used }
+}
+
+fn ok_or_off_row(truth: TruePeak, found: FoundPeak, rules: Rules) -> ScoreRow {
+  printed = error_text(rules.expected_area(truth), found.area)
+  is_ok = printed.to_float() is some(error) and error.abs() <= rules.tolerance
+  ScoreRow { truth, found, verdict: if is_ok { :ok } else { :off } }
+}
+
+fn merged_or_missed_row(truth: TruePeak, found: [FoundPeak]) -> ScoreRow {
+  apex = millis.nearest(truth.apex_time)
+  is_merged = found.any(peak => peak.span is some(span) and span.start <= apex <= span.end)
+  ScoreRow { truth, found: none, verdict: if is_merged { :merged } else { :missed } }
+}
+
+fn absent_row(truth: TruePeak) -> ScoreRow { ScoreRow { truth, found: none, verdict: :absent } }
+
 fn absent_rows(truths: [TruePeak]) -> List<ScoreRow> {
   claim lists_once(result, truths, [])
   claim every row in result {
@@ -119,84 +200,7 @@ fn absent_rows(truths: [TruePeak]) -> List<ScoreRow> {
       and row.verdict == :absent
   }
 
-  truths.map(peak => ScoreRow { truth: peak, found: none, verdict: :absent })
-}
-
-fn pairable_rows(
-  truths: [TruePeak],
-  found: [FoundPeak],
-  last_time: Seconds,
-  rules: Rules,
-) -> List<ScoreRow> {
-  claim lists_once(result, truths, found)
-  claim every row in result { is_judged(row, rules) }
-  claim every row in result {
-    (row.verdict == :absent) == is_late_and_unpaired(row, last_time)
-  }
-
-  claim every row in result {
-    if row.truth is some(peak) { is_among(peak, truths) }
-  }
-
-  paired_rows(
-    truths.sorted_by(peak => (millis.nearest(peak.apex_time), rules.expected_area(peak), peak.id)),
-    found.sorted_by(peak => (millis.nearest(peak.apex_time), peak.area, peak.apex_time)),
-    last_time,
-    rules,
-  )
-}
-
-// Both lists are in order of time, so the late peaks come last.
-fn paired_rows(
-  truths: [TruePeak],
-  found: [FoundPeak],
-  last_time: Seconds,
-  rules: Rules,
-) -> List<ScoreRow> {
-  claim lists_once(result, truths, found)
-  claim every row in result { is_judged(row, rules) }
-  claim every row in result {
-    (row.verdict == :absent) == is_late_and_unpaired(row, last_time)
-  }
-
-  partners = pairing.partners_in_turn(
-    truths.map(peak => millis.nearest(peak.apex_time)),
-    truths.count(peak => not peak.is_after(last_time)),
-    found.map(peak => millis.nearest(peak.apex_time)),
-    millis.nearest(rules.window),
-  )
-
-  var listed = List<ScoreRow>(), free = 0
-  for i, peak in truths {
-    invariant lists_once(listed, truths[..i], found[..free])
-    invariant every row in listed { is_judged(row, rules) }
-
-    if partners[i] is some(partner) {
-      // This spares the prover a long search.
-      prove (millis.nearest(peak.apex_time) - millis.nearest(found[partner].apex_time)).abs()
-        <= millis.nearest(rules.window)
-      listed += extra_rows(found[free..partner])
-      listed.push(pair_row(peak, found[partner], rules))
-      free = partner + 1
-    } else {
-      listed.push(unpaired_row(peak, found, last_time))
-    }
-  }
-
-  listed + extra_rows(found[free..])
-}
-
-fn pair_row(truth: TruePeak, found: FoundPeak, rules: Rules) -> ScoreRow {
-  printed = error_text(rules.expected_area(truth), found.area)
-  is_ok = printed.to_float() is some(error) and error.abs() <= rules.tolerance
-  ScoreRow { truth, found, verdict: if is_ok { :ok } else { :off } }
-}
-
-fn unpaired_row(truth: TruePeak, found: [FoundPeak], last_time: Seconds) -> ScoreRow {
-  if truth.is_after(last_time) { return ScoreRow { truth, found: none, verdict: :absent } }
-  apex = millis.nearest(truth.apex_time)
-  is_merged = found.any(peak => peak.span is some(span) and span.start <= apex <= span.end)
-  ScoreRow { truth, found: none, verdict: if is_merged { :merged } else { :missed } }
+  truths.map(peak => absent_row(peak))
 }
 
 fn extra_rows(found: [FoundPeak]) -> List<ScoreRow> {
