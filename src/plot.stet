@@ -10,15 +10,20 @@ import ./truth { TruthRow }
 // The layout, in pixels.
 const page_width = 1200
 const left = 90.0
-const right = 1170.0
+const columns = 1080  // the width of the time axis
+const right = left + F64(columns)
 const top = 80.0
 const bottom = 500.0
-const columns = 1080
 const legend_top = 585.0
 const legend_step = 23.0
 
 // If a peak is cut off, the time axis is this many run lengths long, to show the tail that's lost.
 const overrun = 1.15
+
+// The space below and above what's drawn, as shares of its range. There's more above, for the badge
+// of the tallest peak.
+const room_below = 0.04
+const room_above = 0.14
 
 // A signal whose range is less than this is drawn as flat.
 const least_span = 1e-100
@@ -117,8 +122,8 @@ fn Frame.around(end: F64, shown: [Point]) -> Frame {
   Frame {
     x: Axis { low: 0.0, high: end, low_pixel: left, high_pixel: right },
     y: Axis {
-      low: low - 0.04 * span,
-      high: high + 0.14 * span,
+      low: low - room_below * span,
+      high: high + room_above * span,
       low_pixel: bottom,
       high_pixel: top,
     },

@@ -13,6 +13,14 @@ const badge_pitch = 21
 // A peak's shading stops where it's thinner than this many pixels.
 const thinnest_shading = 0.1
 
+// In pixels: a column of numbers in the legend, the widest digit, and the gap before a name.
+const legend_column_width = 110
+const digit_width = 9
+const name_gap = 40
+
+// The number of characters that fit in such a column, with one to spare between it and the next.
+const column_room = legend_column_width / digit_width - 1
+
 // A position on the page.
 data Spot { x: F64, y: F64 }
 
@@ -159,20 +167,18 @@ fn legend(rows: [TruthRow]) -> List<Html> {
 fn legend_line(y: F64, class: Str, numbers: [Text], name: Str) -> Html {
   var line = List<Html>()
   for column, number in numbers {
-    x = left + 110.0 * F64(column + 1)
+    x = left + F64(legend_column_width * (column + 1))
     line.push("""
       <text class="{class}" x="{x}" y="{y}" text-anchor="end">{number}</text>
       """)
   }
 
+  name_x = left + F64(legend_column_width * numbers.size + name_gap)
   """
-    {line}<text class="{class}" x="{left + 480.0}" y="{y}">{name}</text>
+    {line}<text class="{class}" x="{name_x}" y="{y}">{name}</text>
 
     """
 }
-
-// The number of characters that fit in a column of the legend.
-const column_room = 11
 
 // Rounds to four significant digits.
 fn rounded(value: F64) -> Text {
