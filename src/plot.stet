@@ -103,8 +103,8 @@ fn signal_trace(recording: Recording) -> List<Point> {
 }
 
 fn sample_point(recording: Recording, index: Int) -> Point {
-  time = recording.timing.time_of(index)
-  Point { time, level: recording.signal_at(time) }
+  sample = recording.sample(index)
+  Point { time: sample.time, level: sample.signal }
 }
 
 fn column_times(end: F64) -> List<F64> {

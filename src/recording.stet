@@ -26,8 +26,8 @@ pub spec fn total_at(peaks: [Peak], time: F64) -> F64 {
   total_at(peaks[..peaks.size - 1], time) + last.signal_at(time)
 }
 
-pub fn Recording.signal_at(self, time: F64) -> F64 {
-  claim identical(result, @baseline_at(time) + total_at(@peaks, time))
+fn Recording.peaks_at(self, time: F64) -> F64 {
+  claim identical(result, total_at(@peaks, time))
 
   var sum = 0.0
   for at, peak in @peaks {
@@ -36,7 +36,13 @@ pub fn Recording.signal_at(self, time: F64) -> F64 {
     sum += peak.signal_at(time)
   }
 
-  @baseline_at(time) + sum
+  sum
+}
+
+pub fn Recording.signal_at(self, time: F64) -> F64 {
+  claim identical(result, @baseline_at(time) + total_at(@peaks, time))
+
+  @baseline_at(time) + @peaks_at(time)
 }
 
 pub fn Recording.sample(self, index: Int) -> Sample {
@@ -46,7 +52,8 @@ pub fn Recording.sample(self, index: Int) -> Sample {
   claim identical(result.signal, result.baseline + total_at(@peaks, result.time))
 
   time = @timing.time_of(index)
-  Sample { time, signal: @signal_at(time), baseline: @baseline_at(time) }
+  baseline = @baseline_at(time)
+  Sample { time, signal: baseline + @peaks_at(time), baseline }
 }
 
 // Passes the CSV to `add` a line at a time, so that a long run takes no more memory than a short
