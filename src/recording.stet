@@ -30,11 +30,7 @@ fn Recording.peaks_at(self, time: F64) -> F64 {
   claim identical(result, total_at(@peaks, time))
 
   var sum = 0.0
-  for at, peak in @peaks {
-    invariant identical(sum, total_at(@peaks[..at], time))
-
-    sum += peak.signal_at(time)
-  }
+  for peak in @peaks { sum += peak.signal_at(time) }
 
   sum
 }

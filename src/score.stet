@@ -67,11 +67,10 @@ pub fn rows(answers: Answers, found: [FoundPeak], rules: Rules) -> List<ScoreRow
   first = pairing_turn(in_time_order(on_time, rules), :on_time, ordered, rules)
   left = ordered[first.used..]
   second = pairing_turn(in_time_order(late, rules), :late, left, rules)
-  (extras, left_out) = (extra_rows(left[second.used..]), absent_rows(no_area))
   prove every row in first.rows { is_absent_if_due(row, answers.last_time, rules) }
   prove every row in second.rows { is_absent_if_due(row, answers.last_time, rules) }
-  prove every row in left_out { is_absent_if_due(row, answers.last_time, rules) }
-  listed = first.rows + second.rows + extras + left_out
+
+  listed = first.rows + second.rows + extra_rows(left[second.used..]) + absent_rows(no_area)
   prove every row in listed { is_absent_if_due(row, answers.last_time, rules) }
   in_id_order(listed)
 }
