@@ -58,15 +58,13 @@ pub fn rows(answers: Answers, found: [FoundPeak], rules: Rules) -> List<ScoreRow
   claim every row in result { is_judged(row, rules) }
   claim every row in result { is_absent_if_due(row, answers.last_time, rules) }
 
-  on_time = peaks_that_are(:on_time, answers, rules)
-  late = peaks_that_are(:late, answers, rules)
-  no_area = peaks_that_are(:no_area, answers, rules)
+  Groups { on_time, late, no_area } = by_standing(answers, rules)
   ordered = found.sorted_by(peak => (millis.nearest(peak.apex_time), peak.area, peak.apex_time))
 
   // The late peaks get only what the others leave, so that they change no other true peak's row.
-  first = pairing_turn(in_time_order(on_time, rules), :on_time, ordered, rules)
+  first = pairing_turn(on_time, :on_time, ordered, rules)
   left = ordered[first.used..]
-  second = pairing_turn(in_time_order(late, rules), :late, left, rules)
+  second = pairing_turn(late, :late, left, rules)
   prove every row in first.rows { is_absent_if_due(row, answers.last_time, rules) }
   prove every row in second.rows { is_absent_if_due(row, answers.last_time, rules) }
 
@@ -115,12 +113,42 @@ spec fn is_judged(row: ScoreRow, rules: Rules) -> Bool {
 
 pub fn passes(rows: [ScoreRow]) -> Bool { rows.all(row => row.verdict is :ok | :absent) }
 
-fn peaks_that_are(standing: Standing, answers: Answers, rules: Rules) -> List<TruePeak> {
-  answers.peaks.filter(peak => rules.standing(peak, answers.last_time) == standing)
+// The two groups that get paired are in order of time.
+data Groups { on_time: List<TruePeak>, late: List<TruePeak>, no_area: List<TruePeak> }
+
+fn by_standing(answers: Answers, rules: Rules) -> Groups {
+  claim result.divides(answers.peaks)
+  claim every peak in result.on_time { not peak.is_after(answers.last_time) }
+  claim every peak in result.late { peak.is_after(answers.last_time) }
+  claim every peak in result.on_time { rules.expected_area(peak) != 0.0 }
+  claim every peak in result.late { rules.expected_area(peak) != 0.0 }
+  claim every peak in result.no_area { rules.expected_area(peak) == 0.0 }
+
+  var groups = Groups { on_time: [], late: [], no_area: [] }
+  for i, peak in answers.peaks {
+    invariant groups.divides(answers.peaks[..i])
+
+    match rules.standing(peak, answers.last_time) {
+      :on_time => groups.on_time.push(peak)
+      :late => groups.late.push(peak)
+      :no_area => groups.no_area.push(peak)
+    }
+  }
+
+  sort_by_time(edit groups.on_time, rules)
+  sort_by_time(edit groups.late, rules)
+  groups
 }
 
-fn in_time_order(truths: [TruePeak], rules: Rules) -> List<TruePeak> {
-  truths.sorted_by(peak => (millis.nearest(peak.apex_time), rules.expected_area(peak), peak.id))
+spec fn Groups.divides(self, truths: [TruePeak]) -> Bool {
+  every peak: TruePeak {
+    @on_time.count_of(peak) + @late.count_of(peak) + @no_area.count_of(peak)
+      == truths.count_of(peak)
+  }
+}
+
+fn sort_by_time(edit truths: List<TruePeak>, rules: Rules) {
+  truths.sort_by(peak => (millis.nearest(peak.apex_time), rules.expected_area(peak), peak.id))
 }
 
 // The sort is stable, so the extras keep their order.
